@@ -2,6 +2,19 @@
 import ./gauges { Readings }
 import ./scenes { Scene }
 
+// The parts come in twos that behave alike on every road, so the player needs a check to choose
+// between them.
+pub table Part | title: Str {
+  radiator     | "Clogged radiator"
+  water_pump   | "Worn water pump"
+  thermostat   | "Open thermostat"
+  fan_clutch   | "Seized fan clutch"
+  bearings     | "Worn bearings"
+  oil_pump     | "Tired oil pump"
+  dynamo       | "Worn dynamo"
+  fan_belt     | "Slack fan belt"
+}
+
 // Where the engine settles when nothing is wrong with it.
 pub table healthy(scene: Scene) -> Readings {
   :road(:open)        => Readings { temperature: 80, oil: 46, charge: 14 }
@@ -12,4 +25,54 @@ pub table healthy(scene: Scene) -> Readings {
   :check(:idle)       => Readings { temperature: 94, oil: 20, charge: 0 }
   :check(:engine_off) => Readings { temperature: 92, oil: 0, charge: -4 }
   :check(:rev)        => Readings { temperature: 100, oil: 62, charge: 20 }
+}
+
+// The degrees that a failing part adds to the engine.
+table extra_heat(part: Part, scene: Scene) -> Int {
+  :radiator                  | :check(:heater)                     => 0
+  :water_pump                | :check(:rev)                        => 0
+  :radiator or :water_pump   | :road(:hill)                        => 21
+  :radiator or :water_pump   | :road(:open) or :check(:headlights) => 12
+  :radiator or :water_pump   | _                                   => 15
+  :thermostat                | :check(:idle)                       => 0
+  :thermostat or :fan_clutch | :road(:hill)                        => -9
+  :thermostat or :fan_clutch | :road(:open) or :check(:headlights) => -18
+  :thermostat or :fan_clutch | _                                   => -15
+  :fan_belt                  | :check(:headlights) or :check(:rev) => 15
+  _                          | _                                   => 0
+}
+
+// The psi that a failing part takes from a running engine, apart from any that its heat takes.
+table lost_oil(part: Part, scene: Scene) -> Int {
+  :bearings              | :check(:idle) => 16
+  :bearings              | :check(:rev)  => 0
+  :oil_pump              | :check(:idle) => 0
+  :oil_pump              | :check(:rev)  => 24
+  :bearings or :oil_pump | _             => 10
+  _                      | _             => 0
+}
+
+// The amps that a failing part takes from a running engine.
+table lost_charge(part: Part, scene: Scene) -> Int {
+  :dynamo or :fan_belt | :check(:headlights) => 16
+  :dynamo or :fan_belt | _                   => 8
+  _                    | _                   => 0
+}
+
+// Where the engine settles when `part` is failing.
+pub fn settled(part: Part, scene: Scene) -> Readings {
+  usual = healthy(scene)
+  heat = extra_heat(part, scene)
+  temperature = usual.temperature + heat
+
+  // A stopped engine keeps its heat, but it neither pumps nor charges, whatever is wrong with it.
+  if scene is :check(:engine_off) { return Readings { ..usual, temperature } }
+
+  // Hot oil is thin, which is how the player can tell real heat from a lying thermometer.
+  thinning = heat * 2 / 3
+  Readings {
+    temperature,
+    oil: usual.oil - thinning - lost_oil(part, scene),
+    charge: usual.charge - lost_charge(part, scene),
+  }
 }
