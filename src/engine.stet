@@ -1,6 +1,6 @@
 // What the engine really does. Nothing here knows that a gauge can lie.
 import ./gauges { Readings }
-import ./scenes { Scene }
+import ./scenes { Scene, Tick, ticks_per_scene }
 
 // The parts come in twos that behave alike on every road, so the player needs a check to choose
 // between them.
@@ -74,5 +74,35 @@ pub fn settled(part: Part, scene: Scene) -> Readings {
     temperature,
     oil: usual.oil - thinning - lost_oil(part, scene),
     charge: usual.charge - lost_charge(part, scene),
+  }
+}
+
+// The revs rise and fall in traffic, and dip at a change of gear. They're steady by the end of a
+// stretch, so that the needles can be read.
+table surge(scene: Scene, tick: Tick) -> Int {
+  :road(:traffic) | 4..=5 or 10..=11 => 1
+  :road(:traffic) | 7..=8            => -1
+  :road(:hill)    | 7..=8            => -1
+  :road(:open)    | 8..=10           => 1
+  _               | _                => 0
+}
+
+// Closes one part in `slowness` of the gap. It rounds up, so that it doesn't stall just short.
+fn approach(value: Int, target: Int, slowness: Int) -> Int {
+  gap = target - value
+  value + gap.sign() * gap.abs().ceil_div(slowness)
+}
+
+// The engine one tick later, on its way to `resting`. Heat moves more slowly than oil or current.
+pub fn advance(now: Readings, resting: Readings, scene: Scene, tick: Tick) -> Readings {
+  // However a scene began, it ends the same way.
+  claim if tick == ticks_per_scene - 1 { result == resting }
+
+  ticks_left = ticks_per_scene - tick
+  revs = surge(scene, tick)
+  Readings {
+    temperature: approach(now.temperature, resting.temperature, min(ticks_left, 5)),
+    oil: approach(now.oil, resting.oil + 7 * revs, min(ticks_left, 2)),
+    charge: approach(now.charge, resting.charge + 5 * revs, min(ticks_left, 2)),
   }
 }

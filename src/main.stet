@@ -6,6 +6,8 @@ import io
 import screen_io { ScreenIo }
 import terminal
 import extra/term_ui as ui
+import ./faults
+import ./ride { Ride }
 import ./view
 
 // Diagnose an old Havana taxi from its needles, one of which lies.
@@ -15,10 +17,10 @@ data Options is cli.Cli {}
 const time_to_stop = 5s
 
 // Takes over the terminal, runs the view until it ends, and then puts the terminal back.
-fn run_on_screen() -> ui.Ending {
+fn run_on_screen(edit state: Ride) -> ui.Ending {
   (ending, received) = terminal.full_screen(time_to_stop, screen => with ScreenIo = screen.io() {
-    ui.run_without_undo(ui.Options {}, (edit provider) => with ui.View = edit provider {
-      view.show()
+    ui.run(edit state, (edit draft, edit provider) => with ui.View = edit provider {
+      view.show(edit draft)
     })
   })
 
@@ -29,7 +31,11 @@ fn run_on_screen() -> ui.Ending {
 
 fn main() -> u8 {
   _ = cli.read<Options>("old-taxi") catch e { return cli.report(e) }
-  ending = run_on_screen() catch e { return io.report(1, "old-taxi: can't use the terminal: {e}") }
+  pairs = faults.all_pairs()
+  var state = Ride.new(pairs[Random.below(pairs.size)], 30, :malecon)
+  ending = run_on_screen(edit state) catch e {
+    return io.report(1, "old-taxi: can't use the terminal: {e}")
+  }
 
   match ending {
     :quit => 0

@@ -26,3 +26,24 @@ pub fn Scene.label(self) -> Str {
     :check(check) => check.label
   }
 }
+
+// A stretch of road and a check each last this many ticks of the game's clock.
+pub const ticks_per_scene = 20
+
+// How many ticks of a scene have passed.
+pub type Tick = Int where 0 <= it < ticks_per_scene
+
+// The taxi drives this circuit in order, so any three streets in a row have every kind of road.
+pub table Street  | title: Str        | road: Road {
+  malecon         | "El Malecón"      | :open
+  la_rampa        | "La Rampa"        | :hill
+  neptuno         | "Calle Neptuno"   | :traffic
+  via_blanca      | "Vía Blanca"      | :open
+  loma_de_chaple  | "Loma de Chaple"  | :hill
+  diez_de_octubre | "Diez de Octubre" | :traffic
+  quinta_avenida  | "Quinta Avenida"  | :open
+  loma_del_angel  | "Loma del Ángel"  | :hill
+  galiano         | "Galiano"         | :traffic
+}
+
+pub fn Street.next(self) -> Street { Street.all[(Int(self) + 1) % Street.all.size] }

@@ -1,17 +1,17 @@
 // What the screen shows, and what each key does.
 import extra/term_ui as ui
-import ./engine
 import ./gauges { Gauge }
-import ./scenes
+import ./ride { Ride }
 
-pub fn show() {
-  ui.panel("A healthy taxi", height: :fill, () => {
-    for scene in scenes.all_scenes() {
-      readings = engine.healthy(scene)
-      values = Gauge.all.map(gauge => "{readings.on(gauge)} {gauge.unit}")
-      ui.label("{scene.label()}: {values.join(", ")}")
-    }
-  })
+const tick_time = 250ms
+
+pub fn show(edit state: Ride) {
+  if ui.every("tick", tick_time) { state.tick() }
+
+  ui.label("{state.street.title}, with {state.fuel} pesos of fuel money")
+  for gauge in Gauge.all {
+    ui.label("{gauge.title} {state.now().needles.on(gauge)} {gauge.unit}")
+  }
 
   if ui.is_pressed(:char('q'), help: "quit") { ui.quit() }
   ui.key_help()

@@ -1,0 +1,47 @@
+import ./gauges { BadGauge }
+
+const hot_and_low = Faults {
+  part: :radiator,
+  bad_gauge: BadGauge { gauge: :temperature, lie: :low },
+}
+
+fn Ride.run_scenes(edit self, count: Int) {
+  for _ in 0..count * ticks_per_scene { @tick() }
+}
+
+test "each street after the first costs a peso" {
+  var ride = Ride.new(hot_and_low, 10, :galiano)
+  for _ in 0..19 { ride.tick() }
+  expect ride.fuel == 10 and ride.street == :galiano
+  ride.tick()
+  expect ride.fuel == 9 and ride.street == :malecon
+}
+
+test "the taxi stops at the end of the last street that it can pay for" {
+  var ride = Ride.new(hot_and_low, 2, :malecon)
+  ride.run_scenes(2)
+  expect ride.fuel == 0 and ride.outcome is none
+  ride.run_scenes(1)
+  expect ride.outcome == :stranded
+  ride.run_scenes(1)
+  expect ride.samples().size == 60
+}
+
+test "the needles show the lie, beside a healthy taxi's readings" {
+  var ride = Ride.new(hot_and_low, 10, :malecon)
+  ride.run_scenes(2)
+  expect ride.now().needles == Readings { temperature: 104, oil: 40, charge: 18 }
+  expect ride.now().healthy == Readings { temperature: 98, oil: 54, charge: 18 }
+}
+
+test "the temperature creeps, and stays when it gets there" {
+  var ride = Ride.new(hot_and_low, 10, :malecon)
+  ride.run_scenes(2)
+  climb = ride.samples()[19..].map(sample => sample.needles.temperature)
+  expect climb[0] == 77 and climb[1] == 83 and climb.is_sorted() and climb[14] == 104
+}
+
+test "any three streets in a row have every kind of road" {
+  first = each(Street.all)
+  expect Set.of([first.road, first.next().road, first.next().next().road]).size == 3
+}
