@@ -1,6 +1,6 @@
 // What the screen shows, and what each key does.
 import extra/term_ui as ui
-import ./gauges { Gauge }
+import ./instruments
 import ./ride { Ride }
 
 const tick_time = 250ms
@@ -9,10 +9,7 @@ pub fn show(edit state: Ride) {
   if ui.every("tick", tick_time) { state.tick() }
 
   ui.label("{state.street.title}, with {state.fuel} pesos of fuel money")
-  for gauge in Gauge.all {
-    ui.label("{gauge.title} {state.now().needles.on(gauge)} {gauge.unit}")
-  }
-
+  instruments.show(state)
   if ui.is_pressed(:char('q'), help: "quit") { ui.quit() }
   ui.key_help()
 }

@@ -9,5 +9,5 @@ test "the taxi drives itself" {
     session.advance(tick_time)
   }
 
-  expect screen.contains("La Rampa, with 29 pesos") and screen.contains("Temperature 107 °C")
+  expect screen.contains("La Rampa, with 29 pesos") and screen.contains("107 °C (+27)")
 }

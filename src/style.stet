@@ -1,0 +1,16 @@
+// The colors that the screens share.
+import extra/tui { Color, Style }
+import ./gauges { Gauge }
+
+pub const plain = Style {}
+pub const faint = Style { dim: true }
+pub const strong = Style { bold: true }
+pub const key = Style { color: :yellow, bold: true }
+
+table gauge_color(gauge: Gauge) -> Color {
+  :temperature => :numbered(209)
+  :oil         => :numbered(220)
+  :charge      => :numbered(80)
+}
+
+pub fn of_gauge(gauge: Gauge) -> Style { Style { color: gauge_color(gauge), bold: true } }
