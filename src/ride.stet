@@ -2,10 +2,11 @@
 // to this module, so the screen can't give them away.
 import ./engine
 import ./faults { Faults }
-import ./gauges { Readings }
-import ./scenes { Scene, Street, Tick, ticks_per_scene }
+import ./gauges { BadGauge, Readings }
+import ./scenes { Check, Scene, Street, Tick, ticks_per_scene }
 
 pub type Outcome = stranded
+pub type Refusal = ride_is_over | check_is_running | too_little_fuel
 
 // What the engine did in one tick, beside what a healthy one would have done.
 data EngineSample { scene: Scene, tick: Tick, actual: Readings, healthy: Readings }
@@ -20,6 +21,7 @@ pub type Ride {
   // The fuel money that's left, in pesos.
   pub readonly fuel: Size,
   pub readonly street: Street,
+  pub readonly check: Check? = none,
   pub readonly ticks: Tick = 0,
   pub readonly outcome: Outcome? = none,
 }
@@ -32,7 +34,9 @@ pub fn Ride.new(hidden: Faults, fuel: Size, street: Street) -> Ride {
   Ride { faults: hidden, latest, fuel, street }
 }
 
-pub fn Ride.scene(self) -> Scene { :road(@street.road) }
+pub fn Ride.scene(self) -> Scene {
+  if @check is some(running) { :check(running) } else { :road(@street.road) }
+}
 
 fn Ride.as_seen(self, sample: EngineSample) -> Sample {
   needles = @faults.bad_gauge.show(sample.actual)
@@ -44,7 +48,40 @@ pub fn Ride.now(self) -> Sample { @as_seen(@latest) }
 // Every tick so far, oldest first.
 pub fn Ride.samples(self) -> List<Sample> { @history.map(sample => @as_seen(sample)) }
 
+pub fn Ride.refusal(self, check: Check) -> Refusal? {
+  if @outcome is not none { return :ride_is_over }
+  if @check is not none { return :check_is_running }
+  if check.cost > @fuel { return :too_little_fuel }
+  none
+}
+
+// Starts a check at once. The street that it interrupts is driven again afterward, at no charge.
+pub fn Ride.request(edit self, check: Check) {
+  claim succeeds == (old @outcome is none and old @check is none and check.cost <= old @fuel)
+  claim if succeeds {
+    @fuel == old @fuel - check.cost and @check == check and @ticks == 0
+  }
+
+  claim @street == old @street and @outcome == old @outcome and @faults == old @faults
+  claim if fails { identical(self, old self) }
+
+  if @refusal(check) is some(reason) { fail reason }
+  @fuel -= check.cost
+  @check = check
+  @ticks = 0
+}
+
 pub fn Ride.tick(edit self) {
+  // A check is paid for once: while it runs, no more fuel goes and the ride can't end.
+  claim if old @check is not none { @fuel == old @fuel and @outcome == old @outcome }
+
+  // The needles end every scene on the faults' pattern, whatever came before it.
+  claim if old @outcome is none and old @ticks == ticks_per_scene - 1 {
+    @now().needles == @faults.pattern((old self).scene())
+  }
+
+  claim @faults == old @faults
+
   if @outcome is not none { return }
 
   scene = @scene()
@@ -63,10 +100,37 @@ pub fn Ride.tick(edit self) {
 // Each street is paid for as the taxi turns into it.
 fn Ride.finish_scene(edit self) {
   @ticks = 0
-  if @fuel == 0 {
+  if @check is not none {
+    @check = none
+  } else if @fuel == 0 {
     @outcome = :stranded
   } else {
     @fuel -= 1
     @street = @street.next()
   }
+}
+
+fn Ride.with_gauge(self, bad_gauge: BadGauge) -> Ride {
+  Ride { ..self, faults: Faults { ..@faults, bad_gauge } }
+}
+
+// The ride after a check is requested, or with none, after a tick.
+fn Ride.after(take self, check: Check?) -> Ride {
+  if check is some(wanted) {
+    @request(wanted) catch _ {}
+  } else {
+    @tick()
+  }
+
+  self
+}
+
+// Whether another bad gauge is fitted before a step or after it, the engine, its history and the
+// fuel are the same. So they're the same over a whole ride, which starts the same too.
+pub proof fn a_gauge_never_changes_the_engine(ride: Ride, other: BadGauge, check: Check?) {
+  claim identical(ride.with_gauge(other).after(check), ride.after(check).with_gauge(other))
+  claim identical(
+    Ride.new(ride.with_gauge(other).faults, ride.fuel, ride.street),
+    Ride.new(ride.faults, ride.fuel, ride.street).with_gauge(other),
+  )
 }

@@ -1,4 +1,5 @@
-import ./gauges { BadGauge }
+import ./faults
+import ./gauges { Gauge }
 
 const hot_and_low = Faults {
   part: :radiator,
@@ -44,4 +45,44 @@ test "the temperature creeps, and stays when it gets there" {
 test "any three streets in a row have every kind of road" {
   first = each(Street.all)
   expect Set.of([first.road, first.next().road, first.next().next().road]).size == 3
+}
+
+test "a check costs its price, and the street that it interrupted isn't paid for again" {
+  check = each(Check.all)
+  var ride = Ride.new(hot_and_low, 10, :malecon)
+  for _ in 0..each(0, 7, 19) { ride.tick() }
+  ride.request(check)
+  expect ride.fuel == 10 - check.cost
+  ride.run_scenes(1)
+  expect ride.check is none and ride.street == :malecon and ride.fuel == 10 - check.cost
+  expect ride.now().needles == hot_and_low.pattern(:check(check))
+}
+
+test "the last pesos can go on a check, which runs to its end" {
+  var ride = Ride.new(hot_and_low, 4, :malecon)
+  expect ride.request(:rev) fails :too_little_fuel
+  ride.request(:idle)
+  expect ride.request(:heater) fails :check_is_running
+  ride.run_scenes(1)
+  expect ride.fuel == 0 and ride.outcome is none
+  ride.run_scenes(1)
+  expect ride.request(:heater) fails :ride_is_over
+}
+
+test "no needle passes its pins, between any two checks" {
+  first = each(Check.all)
+  for pair in faults.all_pairs() {
+    var ride = Ride.new(pair, 99, :malecon)
+    for second in Check.all {
+      for check in [first, second] {
+        ride.request(check)
+        ride.run_scenes(1)
+      }
+    }
+
+    ride.run_scenes(3)
+    expect ride.samples().all(sample => {
+      Gauge.all.all(gauge => gauge.low <= sample.needles.on(gauge) <= gauge.high)
+    })
+  }
 }

@@ -6,12 +6,13 @@ pub table Road | label: Str {
   traffic      | "traffic"
 }
 
-pub table Check | label: Str {
-  headlights    | "lights"
-  heater        | "heater"
-  idle          | "idle"
-  engine_off    | "off"
-  rev           | "rev"
+// `cost` is in pesos of fuel money.
+pub table Check | title: Str   | label: Str | cost: Size {
+  headlights    | "Lights on"  | "lights"   | 3
+  heater        | "Heater on"  | "heater"   | 3
+  idle          | "Idle"       | "idle"     | 4
+  engine_off    | "Engine off" | "off"      | 5
+  rev           | "Rev it"     | "rev"      | 6
 }
 
 pub type Scene = road(Road) | check(Check)

@@ -6,6 +6,8 @@ pub const plain = Style {}
 pub const faint = Style { dim: true }
 pub const strong = Style { bold: true }
 pub const key = Style { color: :yellow, bold: true }
+pub const chosen = Style { reverse: true }
+pub const bad = Style { color: :red, bold: true }
 
 table gauge_color(gauge: Gauge) -> Color {
   :temperature => :numbered(209)

@@ -1,6 +1,6 @@
 // What the screen shows, and what each key does.
 import extra/term_ui as ui
-import ./instruments
+import ./dashboard
 import ./ride { Ride }
 
 const tick_time = 250ms
@@ -8,8 +8,7 @@ const tick_time = 250ms
 pub fn show(edit state: Ride) {
   if ui.every("tick", tick_time) { state.tick() }
 
-  ui.label("{state.street.title}, with {state.fuel} pesos of fuel money")
-  instruments.show(state)
+  dashboard.show(edit state)
   if ui.is_pressed(:char('q'), help: "quit") { ui.quit() }
   ui.key_help()
 }

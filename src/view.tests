@@ -1,13 +1,61 @@
 import ./faults
 
-test "the taxi drives itself" {
-  var session = ui.Session.new((80, 24)), state = Ride.new(faults.all_pairs()[0], 30, :malecon)
-  var screen = ""
-  for _ in 0..=20 {
-    screen =
-      session.render((edit provider) => with ui.View = edit provider { show(edit state) }).text()
-    session.advance(tick_time)
-  }
+// A game on a screen of 80 by 24, with no terminal.
+type Player { state: Ride, session: ui.Session, screen: Text = "" }
 
-  expect screen.contains("La Rampa, with 29 pesos") and screen.contains("107 °C (+27)")
+fn Player.new(take state: Ride) -> Player {
+  var player = Player { state, session: ui.Session.new((80, 24)) }
+  player.press("")
+  player
+}
+
+fn Player.press(edit self, keys: Str) {
+  @session.send_keys(keys)
+  @screen =
+    @session.render((edit provider) => with ui.View = edit provider { show(edit @state) }).text()
+}
+
+fn Player.wait(edit self, seconds: Int) {
+  for _ in 0..seconds * 4 {
+    @session.advance(250ms)
+    @press("")
+  }
+}
+
+// The first number after `label` on the screen.
+fn Player.number_after(self, label: Str) -> Int {
+  (_, some(rest)) = @screen.cut_text(label) else panic("no {label} in {@screen}")
+  rest[..rest.skip(0, ascii_set("0123456789"))].to_int() else panic("no number after {label}")
+}
+
+fn hot_taxi(fuel: Size) -> Ride { Ride.new(faults.all_pairs()[0], fuel, :malecon) }
+
+test "the taxi drives itself" {
+  var player = Player.new(hot_taxi(30))
+  player.wait(5)
+  expect player.screen.contains("La Rampa, with 29 pesos")
+    and player.screen.contains("107 °C (+27)")
+}
+
+test "each check takes the price on the screen from the fuel money on the screen" {
+  (key, title) = each(
+    ("l", "Lights on"),
+    ("h", "Heater on"),
+    ("i", "Idle"),
+    ("e", "Engine off"),
+    ("r", "Rev it"),
+  )
+  var player = Player.new(hot_taxi(30))
+  player.wait(2)
+  price = player.number_after("{key} {title} $")
+  player.press(key.repeat(3))
+  expect player.state.check?.title == title
+  player.wait(5)
+  expect player.state.check is none and player.number_after("with ") == 30 - price
+}
+
+test "a check that the money won't cover is refused" {
+  var player = Player.new(hot_taxi(5))
+  player.press("r")
+  expect player.state.check is none and player.number_after("with ") == 5
 }
