@@ -51,12 +51,7 @@ fn draw_scene_labels(edit frame: Frame, samples: [Sample]) {
 
     // The padding covers the end of the last label, if that scene was cut short.
     label = "╷{sample.scene.label()}".pad_end(10)
-    frame.put(
-      x / dots.per_column,
-      0,
-      label,
-      if sample.scene is :check(_) { style.key } else { style.faint },
-    )
+    frame.put(x / dots.per_column, 0, label, style.of_scene(sample.scene))
   }
 }
 

@@ -7,6 +7,7 @@ import screen_io { ScreenIo }
 import terminal
 import extra/term_ui as ui
 import ./faults
+import ./game { Game }
 import ./ride { Ride }
 import ./view
 
@@ -17,7 +18,7 @@ data Options is cli.Cli {}
 const time_to_stop = 5s
 
 // Takes over the terminal, runs the view until it ends, and then puts the terminal back.
-fn run_on_screen(edit state: Ride) -> ui.Ending {
+fn run_on_screen(edit state: Game) -> ui.Ending {
   (ending, received) = terminal.full_screen(time_to_stop, screen => with ScreenIo = screen.io() {
     ui.run(edit state, (edit draft, edit provider) => with ui.View = edit provider {
       view.show(edit draft)
@@ -32,7 +33,7 @@ fn run_on_screen(edit state: Ride) -> ui.Ending {
 fn main() -> u8 {
   _ = cli.read<Options>("old-taxi") catch e { return cli.report(e) }
   pairs = faults.all_pairs()
-  var state = Ride.new(pairs[Random.below(pairs.size)], 30, :malecon)
+  var state = Game.new(Ride.new(pairs[Random.below(pairs.size)], 30, :malecon))
   ending = run_on_screen(edit state) catch e {
     return io.report(1, "old-taxi: can't use the terminal: {e}")
   }

@@ -18,6 +18,7 @@ pub type Ride {
   faults: Faults,
   latest: EngineSample,
   history: List<EngineSample> = [],
+  finished_scenes: List<Scene> = [],
   // The fuel money that's left, in pesos.
   pub readonly fuel: Size,
   pub readonly street: Street,
@@ -47,6 +48,11 @@ pub fn Ride.now(self) -> Sample { @as_seen(@latest) }
 
 // Every tick so far, oldest first.
 pub fn Ride.samples(self) -> List<Sample> { @history.map(sample => @as_seen(sample)) }
+
+// Where the needles came to rest in a scene, if this ride has seen one through.
+pub fn Ride.finding(self, scene: Scene) -> Readings? {
+  if @finished_scenes.has(scene) { @faults.pattern(scene) } else { none }
+}
 
 pub fn Ride.refusal(self, check: Check) -> Refusal? {
   if @outcome is not none { return :ride_is_over }
@@ -99,6 +105,7 @@ pub fn Ride.tick(edit self) {
 
 // Each street is paid for as the taxi turns into it.
 fn Ride.finish_scene(edit self) {
+  @finished_scenes.push_unique(@scene())
   @ticks = 0
   if @check is not none {
     @check = none

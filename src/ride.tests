@@ -58,6 +58,17 @@ test "a check costs its price, and the street that it interrupted isn't paid for
   expect ride.now().needles == hot_and_low.pattern(:check(check))
 }
 
+test "a scene is noted only once it has run to its end" {
+  var ride = Ride.new(hot_and_low, 10, :malecon)
+  for _ in 0..19 { ride.tick() }
+  ride.request(:idle)
+  expect ride.finding(:check(:idle)) is none
+  ride.run_scenes(1)
+  expect ride.finding(:check(:idle)) == ride.now().needles and ride.finding(:road(:open)) is none
+  ride.run_scenes(1)
+  expect ride.finding(:road(:open)) == ride.now().needles
+}
+
 test "the last pesos can go on a check, which runs to its end" {
   var ride = Ride.new(hot_and_low, 4, :malecon)
   expect ride.request(:rev) fails :too_little_fuel

@@ -1,6 +1,7 @@
 // The colors that the screens share.
 import extra/tui { Color, Style }
 import ./gauges { Gauge }
+import ./scenes { Scene }
 
 pub const plain = Style {}
 pub const faint = Style { dim: true }
@@ -16,3 +17,7 @@ table gauge_color(gauge: Gauge) -> Color {
 }
 
 pub fn of_gauge(gauge: Gauge) -> Style { Style { color: gauge_color(gauge), bold: true } }
+
+pub fn of_scene(scene: Scene) -> Style {
+  if scene is :check(_) { key } else { plain }
+}

@@ -1,14 +1,27 @@
-// What the screen shows, and what each key does.
+// Which page is on the screen, and the keys that move between pages.
 import extra/term_ui as ui
 import ./dashboard
-import ./ride { Ride }
+import ./game { Game }
+import ./notebook
 
 const tick_time = 250ms
 
-pub fn show(edit state: Ride) {
-  if ui.every("tick", tick_time) { state.tick() }
+pub fn show(edit state: Game) {
+  if state.is_driving() and ui.every("tick", tick_time) { state.ride.tick() }
 
-  dashboard.show(edit state)
+  match state.page {
+    :dashboard => {
+      dashboard.show(edit state.ride)
+      if ui.is_pressed(:char('n'), help: "notebook") { state.page = :notebook }
+    }
+    :notebook => {
+      notebook.show(state)
+      if ui.is_pressed(:char('n'), help: "back to the gauges") or ui.is_pressed(:escape) {
+        state.page = :dashboard
+      }
+    }
+  }
+
   if ui.is_pressed(:char('q'), help: "quit") { ui.quit() }
   ui.key_help()
 }

@@ -1,10 +1,11 @@
 import ./faults
+import ./ride { Ride }
 
 // A game on a screen of 80 by 24, with no terminal.
-type Player { state: Ride, session: ui.Session, screen: Text = "" }
+type Player { state: Game, session: ui.Session, screen: Text = "" }
 
-fn Player.new(take state: Ride) -> Player {
-  var player = Player { state, session: ui.Session.new((80, 24)) }
+fn Player.new(take ride: Ride) -> Player {
+  var player = Player { state: Game.new(ride), session: ui.Session.new((80, 24)) }
   player.press("")
   player
 }
@@ -49,13 +50,27 @@ test "each check takes the price on the screen from the fuel money on the screen
   player.wait(2)
   price = player.number_after("{key} {title} $")
   player.press(key.repeat(3))
-  expect player.state.check?.title == title
+  expect player.state.ride.check?.title == title
   player.wait(5)
-  expect player.state.check is none and player.number_after("with ") == 30 - price
+  expect player.state.ride.check is none and player.number_after("with ") == 30 - price
 }
 
 test "a check that the money won't cover is refused" {
   var player = Player.new(hot_taxi(5))
   player.press("r")
-  expect player.state.check is none and player.number_after("with ") == 5
+  expect player.state.ride.check is none and player.number_after("with ") == 5
+}
+
+test "the notebook lists what has been seen, and the taxi waits while it's open" {
+  var player = Player.new(hot_taxi(30))
+  player.wait(5)
+  player.press("h")
+  player.wait(5)
+  player.press("n")
+  player.wait(60)
+  expect player.screen.contains("Temperature │107 +27│       │       │       │ 89 +15│       │")
+  expect player.screen.contains("Oil         │ 38  -8│       │       │       │ 50   0│       │")
+  expect not player.screen.contains("…")
+  player.press("n")
+  expect player.number_after("with ") == 26
 }
