@@ -5,6 +5,7 @@ import ./instruments
 import ./ride { Ride }
 import ./scenes { Check }
 import ./style
+import ./verdict
 
 table key_for(check: Check) -> Char {
   :headlights => 'l'
@@ -24,7 +25,15 @@ table driver_says(check: Check) -> Str {
 
 pub fn show(edit state: Ride) {
   ui.label("{state.street.title}, with {state.fuel} pesos of fuel money")
+  verdict.show(state)
   instruments.show(state)
+  if state.outcome is not none {
+    return ui.label(
+      " Dotted: what the engine really did. In brackets: the lie.",
+      style: style.faint,
+    )
+  }
+
   remark(state)
   check_menu(state)
 

@@ -30,6 +30,8 @@ pub table Lie | title: Str {
 
 pub data BadGauge { gauge: Gauge, lie: Lie }
 
+pub fn BadGauge.description(self) -> Text { "the {@gauge.title.lower_ascii()} gauge {@lie.title}" }
+
 // Where the bad gauge's needle points when the truth is `value`.
 fn BadGauge.distort(self, value: Int) -> Int {
   middle = @gauge.middle()

@@ -70,19 +70,19 @@ fn nearest_dot(position: F64) -> Int { position.round().to_int() else panic("a d
 
 fn draw_trace(edit frame: Frame, gauge: Gauge, samples: [Sample]) {
   bottom = F64(frame.rows * dots.per_row - 1)
-  var needle = Dots.new(), healthy = Dots.new(), previous_y: Int? = none
+  var needle = Dots.new(), reference = Dots.new(), previous_y: Int? = none
   for x, sample in visible(samples, frame.columns) {
     y = nearest_dot(bottom * (1.0 - fraction(gauge, sample.needles.on(gauge))))
     needle.join(x, previous_y else y, y)
     previous_y = y
 
     if x % 2 == 0 {
-      healthy.add(x, nearest_dot(bottom * (1.0 - fraction(gauge, sample.healthy.on(gauge)))))
+      reference.add(x, nearest_dot(bottom * (1.0 - fraction(gauge, sample.reference.on(gauge)))))
     }
   }
 
-  healthy.draw(edit frame, style.faint)
-  needle.draw(edit frame, style.of_gauge(gauge), behind: healthy)
+  reference.draw(edit frame, style.faint)
+  needle.draw(edit frame, style.of_gauge(gauge), behind: reference)
 }
 
 // Adds the dot that's `radius` from the needle's pivot, and `turn` of the way round the dial.
@@ -112,5 +112,5 @@ fn draw_dial(edit frame: Frame, gauge: Gauge, now: Sample) {
 
   frame.put((dial_columns - gauge.title.size) / 2, top, gauge.title, style.of_gauge(gauge))
   frame.put(1, top + 4, "{reading} {gauge.unit}".pad_start(6), style.strong)
-  frame.append(" ({signed(reading - now.healthy.on(gauge))})", style.plain)
+  frame.append(" ({signed(reading - now.reference.on(gauge))})", style.plain)
 }

@@ -1,12 +1,12 @@
 import ./gauges { Readings }
 
-fn sample(oil: Int, healthy_oil: Int) -> Sample {
+fn sample(oil: Int, reference_oil: Int) -> Sample {
   needles = Readings { temperature: 90, oil, charge: 0 }
   Sample {
     scene: :road(:hill),
     tick: 0,
     needles,
-    healthy: Readings { ..needles, oil: healthy_oil },
+    reference: Readings { ..needles, oil: reference_oil },
   }
 }
 

@@ -1,4 +1,5 @@
-// The mechanic's notebook: what the needles have shown, and how each fault gives itself away.
+// The mechanic's notebook: what the needles have shown, how each fault gives itself away, and the
+// diagnosis that the player marks.
 import extra/term_ui as ui
 import extra/tui { Run }
 import ./engine { Part }
@@ -8,6 +9,22 @@ import ./instruments
 import ./ride { Ride }
 import ./scenes
 import ./style
+
+fn part_key(part: Part) -> Char { "12345678".char_list()[Int(part)] }
+
+table gauge_key(gauge: Gauge) -> Char {
+  :temperature => 't'
+  :oil         => 'o'
+  :charge      => 'c'
+}
+
+// None of these asks for a check on the dashboard, so one pressed on the wrong page costs nothing.
+table lie_key(lie: Lie) -> Char {
+  :high      => 'u'
+  :low       => 'd'
+  :stiff     => 's'
+  :backwards => 'b'
+}
 
 // These put the tables in engine.stet into words, so change the two together.
 table road_sign(part: Part) -> Str {
@@ -37,17 +54,22 @@ fn lie_sign(lie: Lie) -> Text {
   }
 }
 
-pub fn show(state: Game) {
+pub fn show(edit state: Game) {
   ui.label(
     " Notebook: each needle's resting place, and its gap from a healthy taxi's",
     style: style.strong,
   )
   findings(state.ride)
   ui.label("")
-  part_list()
+  part_list(state.hunch.part)
   ui.label("")
-  gauge_list()
+  ui.row(() => {
+    ui.column(width: :fixed(33), () => gauge_list(state.hunch.gauge))
+    ui.column(width: :fill, () => lie_list(state.hunch.lie))
+  })
+
   ui.spacer()
+  if state.ride.outcome is none { take_diagnosis(edit state) }
 }
 
 fn findings(ride: Ride) {
@@ -78,30 +100,59 @@ fn findings_row(ride: Ride, gauge: Gauge) -> List<Run> {
   runs
 }
 
-fn part_list() {
-  ui.label(" Which part fails?   On the road     In a check", style: style.strong)
-  for part in Part.all {
-    ui.label("   {part.title.pad_end(18)}{road_sign(part).pad_end(16)}{check_sign(part)}")
-  }
+// One line that the player can mark by its key.
+fn choice(key: Char, text: Str, is_marked: Bool) {
+  runs: List<Run> = [
+    Run { text: if is_marked { "▸{key} " } else { " {key} " }, style: style.key },
+    Run { text, style: if is_marked { style.chosen } else { style.plain } },
+  ]
 
-  ui.label(
-    "   Real heat thins the oil, by 2 psi for 3 °C. A lie moves just one needle.",
-    style: style.faint,
-  )
+  ui.styled_text(runs, wraps: false)
 }
 
-fn gauge_list() {
-  ui.row(() => {
-    ui.column(width: :fixed(35), () => {
-      ui.label(" Which gauge lies?   Mid-dial", style: style.strong)
-      for gauge in Gauge.all {
-        ui.label("   {gauge.title.pad_end(18)}{gauge.middle()} {gauge.unit}")
-      }
-    })
+fn part_list(marked: Part?) {
+  ui.label(" Which part fails?   On the road     In a check", style: style.strong)
+  for part in Part.all {
+    text = part.title.pad_end(18) + road_sign(part).pad_end(16) + check_sign(part)
+    choice(part_key(part), text, marked == part)
+  }
 
-    ui.column(width: :fill, () => {
-      ui.label(" How?", style: style.strong)
-      for lie in Lie.all { ui.label("   {lie.title.pad_end(13)}{lie_sign(lie)}") }
-    })
-  })
+  hint = "Real heat thins the oil, by 2 psi for 3 °C. A lie moves just one needle."
+  ui.label("   {hint}", style: style.faint)
+}
+
+fn gauge_list(marked: Gauge?) {
+  ui.label(" Which gauge lies?   Mid-dial", style: style.strong)
+  for gauge in Gauge.all {
+    text = "{gauge.title.pad_end(18)}{gauge.middle()} {gauge.unit}"
+    choice(gauge_key(gauge), text, marked == gauge)
+  }
+}
+
+fn lie_list(marked: Lie?) {
+  ui.label(" How?", style: style.strong)
+  for lie in Lie.all {
+    choice(lie_key(lie), lie.title.pad_end(14) + lie_sign(lie), marked == lie)
+  }
+}
+
+fn take_diagnosis(edit state: Game) {
+  for part in Part.all {
+    if ui.is_pressed(:char(part_key(part))) { state.hunch.part = part }
+  }
+
+  for gauge in Gauge.all {
+    if ui.is_pressed(:char(gauge_key(gauge))) { state.hunch.gauge = gauge }
+  }
+
+  for lie in Lie.all {
+    if ui.is_pressed(:char(lie_key(lie))) { state.hunch.lie = lie }
+  }
+
+  if state.hunch.as_faults() is some(named) {
+    ui.label(" {named.part.title}, and {named.bad_gauge.description()}?", style: style.key)
+    if ui.is_pressed(:enter, help: "say so (you get one try)") { state.diagnose() }
+  } else {
+    ui.label(" Mark a part, a gauge and its lie by their keys.", style: style.faint)
+  }
 }

@@ -1,18 +1,20 @@
 // One fare's ride: the taxi, its fuel money and what its needles have done. The faults are private
-// to this module, so the screen can't give them away.
+// to this module, so the screen can't give them away before the ride is over.
 import ./engine
 import ./faults { Faults }
 import ./gauges { BadGauge, Readings }
 import ./scenes { Check, Scene, Street, Tick, ticks_per_scene }
 
-pub type Outcome = stranded
+// `mistaken` holds what the player named.
+pub type Outcome = solved | mistaken(Faults) | stranded
 pub type Refusal = ride_is_over | check_is_running | too_little_fuel
 
 // What the engine did in one tick, beside what a healthy one would have done.
 data EngineSample { scene: Scene, tick: Tick, actual: Readings, healthy: Readings }
 
-// The same tick, as the player sees it.
-pub data Sample { scene: Scene, tick: Tick, needles: Readings, healthy: Readings }
+// The same tick, as the player sees it. The needles are compared with `reference`, which is a
+// healthy taxi during the ride, and what this engine really did once the ride is over.
+pub data Sample { scene: Scene, tick: Tick, needles: Readings, reference: Readings }
 
 pub type Ride {
   faults: Faults,
@@ -41,7 +43,8 @@ pub fn Ride.scene(self) -> Scene {
 
 fn Ride.as_seen(self, sample: EngineSample) -> Sample {
   needles = @faults.bad_gauge.show(sample.actual)
-  Sample { scene: sample.scene, tick: sample.tick, needles, healthy: sample.healthy }
+  reference = if @outcome is none { sample.healthy } else { sample.actual }
+  Sample { scene: sample.scene, tick: sample.tick, needles, reference }
 }
 
 pub fn Ride.now(self) -> Sample { @as_seen(@latest) }
@@ -86,6 +89,9 @@ pub fn Ride.tick(edit self) {
     @now().needles == @faults.pattern((old self).scene())
   }
 
+  // Driving ends a ride only when the money is gone, and never wins it.
+  claim @outcome == old @outcome
+    or (old @outcome is none and old @fuel == 0 and @outcome == :stranded)
   claim @faults == old @faults
 
   if @outcome is not none { return }
@@ -115,6 +121,26 @@ fn Ride.finish_scene(edit self) {
     @fuel -= 1
     @street = @street.next()
   }
+}
+
+// There's one guess, and it ends the ride.
+pub fn Ride.diagnose(edit self, named: Faults) {
+  claim if old @outcome is none {
+    @outcome is not none and (@outcome == :solved) == (named == old @faults)
+  } else {
+    identical(self, old self)
+  }
+
+  claim @fuel == old @fuel and @faults == old @faults
+
+  if @outcome is not none { return }
+  @outcome = if named == @faults { :solved } else { :mistaken(named) }
+}
+
+pub fn Ride.answer(self) -> Faults? {
+  claim result == if @outcome is none { none } else { some(@faults) }
+
+  if @outcome is none { none } else { @faults }
 }
 
 fn Ride.with_gauge(self, bad_gauge: BadGauge) -> Ride {

@@ -32,7 +32,7 @@ test "the needles show the lie, beside a healthy taxi's readings" {
   var ride = Ride.new(hot_and_low, 10, :malecon)
   ride.run_scenes(2)
   expect ride.now().needles == Readings { temperature: 104, oil: 40, charge: 18 }
-  expect ride.now().healthy == Readings { temperature: 98, oil: 54, charge: 18 }
+  expect ride.now().reference == Readings { temperature: 98, oil: 54, charge: 18 }
 }
 
 test "the temperature creeps, and stays when it gets there" {
@@ -96,4 +96,29 @@ test "no needle passes its pins, between any two checks" {
       Gauge.all.all(gauge => gauge.low <= sample.needles.on(gauge) <= gauge.high)
     })
   }
+}
+
+test "only the true pair wins, and there's no second guess" {
+  for named in faults.all_pairs() {
+    var ride = Ride.new(hot_and_low, 10, :malecon)
+    ride.diagnose(named)
+    ride.diagnose(hot_and_low)
+    expect ride.outcome == if named == hot_and_low { Outcome.solved } else { :mistaken(named) }
+  }
+}
+
+test "the right answer is too late once the fuel has run out" {
+  var ride = Ride.new(hot_and_low, 0, :malecon)
+  ride.run_scenes(1)
+  ride.diagnose(hot_and_low)
+  expect ride.outcome == :stranded
+}
+
+test "the end of a ride reveals the faults, and what the engine really did" {
+  var ride = Ride.new(hot_and_low, 10, :malecon)
+  ride.run_scenes(2)
+  expect ride.answer() is none
+  ride.diagnose(hot_and_low)
+  expect ride.answer() == hot_and_low
+  expect ride.now().reference == Readings { temperature: 119, oil: 40, charge: 18 }
 }

@@ -8,6 +8,7 @@ pub const faint = Style { dim: true }
 pub const strong = Style { bold: true }
 pub const key = Style { color: :yellow, bold: true }
 pub const chosen = Style { reverse: true }
+pub const good = Style { color: :green, bold: true }
 pub const bad = Style { color: :red, bold: true }
 
 table gauge_color(gauge: Gauge) -> Color {

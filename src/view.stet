@@ -12,10 +12,10 @@ pub fn show(edit state: Game) {
   match state.page {
     :dashboard => {
       dashboard.show(edit state.ride)
-      if ui.is_pressed(:char('n'), help: "notebook") { state.page = :notebook }
+      if ui.is_pressed(:char('n'), help: "notebook and diagnosis") { state.page = :notebook }
     }
     :notebook => {
-      notebook.show(state)
+      notebook.show(edit state)
       if ui.is_pressed(:char('n'), help: "back to the gauges") or ui.is_pressed(:escape) {
         state.page = :dashboard
       }

@@ -74,3 +74,40 @@ test "the notebook lists what has been seen, and the taxi waits while it's open"
   player.press("n")
   expect player.number_after("with ") == 26
 }
+
+test "naming both faults wins" {
+  var player = Player.new(hot_taxi(30))
+  player.press("n1tu")
+  expect player.screen.contains("Clogged radiator, and the temperature gauge reads high?")
+  player.press("\r")
+  expect player.state.ride.outcome == :solved and player.screen.contains("Both right")
+  expect player.screen.contains("Dotted: what the engine really did")
+}
+
+test "a wrong diagnosis says which half was wrong, and what the faults were" {
+  (keys, verdict) = each(
+    ("n2tu\r", "Right gauge, wrong part"),
+    ("n1td\r", "Right part, but not what's wrong with the gauges"),
+    ("n1ou\r", "Right part, but not what's wrong with the gauges"),
+    ("n8cb\r", "Both wrong"),
+  )
+  var player = Player.new(hot_taxi(30))
+  player.press(keys)
+  expect player.screen.contains(verdict)
+  expect player.screen.contains("Clogged radiator, and the temperature gauge reads high.")
+}
+
+test "half a diagnosis isn't taken, and the marks can be changed later" {
+  var player = Player.new(hot_taxi(30))
+  player.press("n5t\rn")
+  expect player.state.ride.outcome is none
+  player.press("n1u\r")
+  expect player.state.ride.outcome == :solved
+}
+
+test "the fare is lost when the money runs out" {
+  var player = Player.new(hot_taxi(1))
+  player.wait(10)
+  player.press("n1tu\rn")
+  expect player.screen.contains("Out of fuel")
+}
