@@ -1,11 +1,15 @@
 // The screen for the ride itself: the fuel money, the instruments and the checks on offer.
 import extra/term_ui as ui
 import extra/tui { Run }
+import ./game { Fare, Game }
 import ./instruments
 import ./ride { Ride }
 import ./scenes { Check }
 import ./style
 import ./verdict
+
+// With this many pesos or fewer, the player is warned.
+const low_fuel = 2
 
 table key_for(check: Check) -> Char {
   :headlights => 'l'
@@ -23,20 +27,40 @@ table driver_says(check: Check) -> Str {
   :rev        => "“Handbrake on, foot down. Cover your ears.”"
 }
 
-pub fn show(edit state: Ride) {
-  ui.label("{state.street.title}, with {state.fuel} pesos of fuel money")
+pub fn show(edit state: Game) {
+  header(state)
   verdict.show(state)
-  instruments.show(state)
-  if state.outcome is not none {
-    return ui.label(
-      " Dotted: what the engine really did. In brackets: the lie.",
-      style: style.faint,
-    )
+  instruments.show(state.ride)
+  if state.ride.outcome is none {
+    offer_checks(edit state.ride)
+  } else {
+    offer_next_fare(edit state)
   }
+}
 
+fn header(state: Game) {
+  // The bar has a cell for every two pesos.
+  fuel = state.ride.fuel
+  bar = "█".repeat(fuel / 2) + "▌".repeat(fuel % 2)
+  fuel_style = if fuel <= low_fuel { style.bad } else { style.good }
+  ui.row(() => {
+    ui.label(
+      " Fare {Int(state.fare) + 1}/{Fare.all.size}: {state.fare.passenger}",
+      style: style.strong,
+      width: :fill,
+    )
+    ui.label("Fuel ${fuel} {bar}", style: fuel_style, width: :fixed(26))
+    ui.label(
+      "Solved {state.score().solved}  Tips ${state.score().tips} ",
+      align: :right,
+      width: :fixed(20),
+    )
+  })
+}
+
+fn offer_checks(edit state: Ride) {
   remark(state)
   check_menu(state)
-
   for check in Check.all {
     // The menu already shows a check as unavailable if it would be refused.
     if ui.is_pressed(:char(key_for(check))) {
@@ -45,10 +69,17 @@ pub fn show(edit state: Ride) {
   }
 }
 
+fn offer_next_fare(edit state: Game) {
+  ui.label(" Dotted: what the engine really did. In brackets: the lie.", style: style.faint)
+  ui.label("")
+  help = if state.is_shift_over() { "new shift" } else { "next fare" }
+  if ui.is_pressed(:char('f'), help: help) { state.take_next_fare() }
+}
+
 fn remark(state: Ride) {
   if state.check is some(running) {
     ui.label(" {driver_says(running)}")
-  } else if state.fuel <= 2 {
+  } else if state.fuel <= low_fuel {
     ui.label(" “We're running on fumes. Tell me what's wrong with her, now!”", style: style.bad)
   } else {
     ui.label(

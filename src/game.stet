@@ -1,10 +1,21 @@
-// The whole state of the game, and what the player can do to it.
+// The whole state of the game: a shift of five fares, and what the player can do in it.
+import random
 import ./engine { Part }
 import ./faults { Faults }
 import ./gauges { BadGauge, Gauge, Lie }
 import ./ride { Ride }
+import ./scenes { Street }
 
 pub type Page = dashboard | notebook
+
+// The fares of a shift, in order. Each has less fuel money than the last, in pesos.
+pub table Fare | passenger: Str       | fuel: Size {
+  tourists     | "Two tourists"       | 30
+  bride        | "A late bride"       | 24
+  trumpeter    | "A trumpeter"        | 19
+  grandmother  | "Abuela and her hen" | 15
+  student      | "A broke student"    | 12
+}
 
 // What the player has marked in the notebook so far.
 pub data Hunch { part: Part? = none, gauge: Gauge? = none, lie: Lie? = none }
@@ -13,9 +24,30 @@ pub fn Hunch.as_faults(self) -> Faults? {
   Faults { part: try @part, bad_gauge: BadGauge { gauge: try @gauge, lie: try @lie } }
 }
 
-pub type Game { pub ride: Ride, pub hunch: Hunch = Hunch {}, pub page: Page = :dashboard }
+// `tips` is the fuel money that was left in the fares that were solved.
+pub data Score { solved: Int = 0, tips: Int = 0 }
 
-pub fn Game.new(take first: Ride) -> Game { Game { ride: first } }
+pub type Game {
+  rng: random.Rng,
+  earlier_score: Score = Score {},
+  pub readonly fare: Fare = :tourists,
+  pub ride: Ride,
+  pub hunch: Hunch = Hunch {},
+  pub page: Page = :dashboard,
+}
+
+fn draw_ride(edit rng: random.Rng, fare: Fare) -> Ride {
+  pairs = faults.all_pairs()
+  hidden = pairs[rng.below(pairs.size)]
+  Ride.new(hidden, fare.fuel, Street.all[rng.below(Street.all.size)])
+}
+
+// The same seed deals the same taxis.
+pub fn Game.new(seed: u64) -> Game {
+  var rng = random.new(seed)
+  first = draw_ride(edit rng, :tourists)
+  Game { rng, ride: first }
+}
 
 // The taxi only moves while the player can see its gauges.
 pub fn Game.is_driving(self) -> Bool { @page is :dashboard and @ride.outcome is none }
@@ -24,5 +56,26 @@ pub fn Game.is_driving(self) -> Bool { @page is :dashboard and @ride.outcome is 
 pub fn Game.diagnose(edit self) {
   named = @hunch.as_faults() else return
   @ride.diagnose(named)
+  @page = :dashboard
+}
+
+// The shift's score, including this fare.
+pub fn Game.score(self) -> Score {
+  if @ride.outcome != :solved { return @earlier_score }
+  Score { solved: @earlier_score.solved + 1, tips: @earlier_score.tips + @ride.fuel }
+}
+
+fn Fare.next(self) -> Fare? { Fare.all.get(Int(self) + 1) }
+
+pub fn Game.is_shift_over(self) -> Bool { @ride.outcome is not none and @fare.next() is none }
+
+// Once a ride is over, moves on to the next fare, or after the last one, to a new shift.
+pub fn Game.take_next_fare(edit self) {
+  if @ride.outcome is none { return }
+
+  @earlier_score = if @is_shift_over() { Score {} } else { @score() }
+  @fare = @fare.next() else :tourists
+  @ride = draw_ride(edit @rng, @fare)
+  @hunch = Hunch {}
   @page = :dashboard
 }

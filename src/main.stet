@@ -1,4 +1,4 @@
-// old-taxi
+// old-taxi [--seed N]
 //
 // Runs the game on the terminal until the player quits.
 import cli
@@ -6,13 +6,15 @@ import io
 import screen_io { ScreenIo }
 import terminal
 import extra/term_ui as ui
-import ./faults
 import ./game { Game }
-import ./ride { Ride }
 import ./view
 
 // Diagnose an old Havana taxi from its needles, one of which lies.
-data Options is cli.Cli {}
+data Options {
+  seed: u64?,  // deal the same taxis for the same number
+}
+
+Options is cli.Cli { seed as "--seed N" }
 
 // How long the program has to finish after a signal such as SIGTERM.
 const time_to_stop = 5s
@@ -31,9 +33,8 @@ fn run_on_screen(edit state: Game) -> ui.Ending {
 }
 
 fn main() -> u8 {
-  _ = cli.read<Options>("old-taxi") catch e { return cli.report(e) }
-  pairs = faults.all_pairs()
-  var state = Game.new(Ride.new(pairs[Random.below(pairs.size)], 30, :malecon))
+  options = cli.read<Options>("old-taxi") catch e { return cli.report(e) }
+  var state = Game.new(options.seed else Random.bytes(8).load_le64(0))
   ending = run_on_screen(edit state) catch e {
     return io.report(1, "old-taxi: can't use the terminal: {e}")
   }

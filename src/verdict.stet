@@ -1,8 +1,9 @@
 // What the player is told when a ride is over.
 import extra/term_ui as ui
 import ./faults { Faults }
+import ./game { Fare, Game }
 import ./gauges { Gauge }
-import ./ride { Outcome, Ride }
+import ./ride { Outcome }
 import ./style
 
 table donor(gauge: Gauge) -> Str {
@@ -22,14 +23,26 @@ fn headline(outcome: Outcome, answer: Faults) -> Str {
   }
 }
 
+table reputation(solved: Int) -> Str {
+  0     => "Have you thought of bicycles?"
+  1..=2 => "You may hold the spanner."
+  3..=4 => "The drivers know your name."
+  else  => "The best ear in Havana."
+}
+
 // Shows nothing while the ride goes on.
-pub fn show(state: Ride) {
-  outcome = state.outcome else return
-  answer = state.answer() else panic("a ride that's over gives its answer")
+pub fn show(state: Game) {
+  outcome = state.ride.outcome else return
+  answer = state.ride.answer() else panic("a ride that's over gives its answer")
   ui.label(
     " {headline(outcome, answer)}",
     style: if outcome is :solved { style.good } else { style.bad },
   )
   ui.label(" {answer.part.title}, and {answer.bad_gauge.description()}.", style: style.strong)
   ui.label(" That gauge was borrowed from {donor(answer.bad_gauge.gauge)}.", style: style.faint)
+  if state.is_shift_over() {
+    score = state.score()
+    summary = "{score.solved} of {Fare.all.size}, and ${score.tips} in tips"
+    ui.label(" Shift over: {summary}. {reputation(score.solved)}", style: style.key)
+  }
 }

@@ -11,7 +11,7 @@ pub fn show(edit state: Game) {
 
   match state.page {
     :dashboard => {
-      dashboard.show(edit state.ride)
+      dashboard.show(edit state)
       if ui.is_pressed(:char('n'), help: "notebook and diagnosis") { state.page = :notebook }
     }
     :notebook => {

@@ -5,7 +5,8 @@ import ./ride { Ride }
 type Player { state: Game, session: ui.Session, screen: Text = "" }
 
 fn Player.new(take ride: Ride) -> Player {
-  var player = Player { state: Game.new(ride), session: ui.Session.new((80, 24)) }
+  var player = Player { state: Game.new(1), session: ui.Session.new((80, 24)) }
+  player.state.ride = ride
   player.press("")
   player
 }
@@ -34,8 +35,7 @@ fn hot_taxi(fuel: Size) -> Ride { Ride.new(faults.all_pairs()[0], fuel, :malecon
 test "the taxi drives itself" {
   var player = Player.new(hot_taxi(30))
   player.wait(5)
-  expect player.screen.contains("La Rampa, with 29 pesos")
-    and player.screen.contains("107 °C (+27)")
+  expect player.screen.contains("Fuel $29") and player.screen.contains("107 °C (+27)")
 }
 
 test "each check takes the price on the screen from the fuel money on the screen" {
@@ -52,13 +52,13 @@ test "each check takes the price on the screen from the fuel money on the screen
   player.press(key.repeat(3))
   expect player.state.ride.check?.title == title
   player.wait(5)
-  expect player.state.ride.check is none and player.number_after("with ") == 30 - price
+  expect player.state.ride.check is none and player.number_after("Fuel $") == 30 - price
 }
 
 test "a check that the money won't cover is refused" {
   var player = Player.new(hot_taxi(5))
   player.press("r")
-  expect player.state.ride.check is none and player.number_after("with ") == 5
+  expect player.state.ride.check is none and player.number_after("Fuel $") == 5
 }
 
 test "the notebook lists what has been seen, and the taxi waits while it's open" {
@@ -72,7 +72,7 @@ test "the notebook lists what has been seen, and the taxi waits while it's open"
   expect player.screen.contains("Oil         │ 38  -8│       │       │       │ 50   0│       │")
   expect not player.screen.contains("…")
   player.press("n")
-  expect player.number_after("with ") == 26
+  expect player.number_after("Fuel $") == 26
 }
 
 test "naming both faults wins" {
@@ -110,4 +110,21 @@ test "the fare is lost when the money runs out" {
   player.wait(10)
   player.press("n1tu\rn")
   expect player.screen.contains("Out of fuel")
+}
+
+test "f takes the next fare, but only once this one is over" {
+  var player = Player.new(hot_taxi(30))
+  player.press("f")
+  expect player.screen.contains("Fare 1/5")
+  player.press("ln1tu\rf")
+  expect player.screen.contains("Fare 2/5") and player.screen.contains("Solved 1  Tips $27")
+  expect player.number_after("Fuel $") == 24
+}
+
+test "the fifth verdict sums up the shift" {
+  var player = Player.new(hot_taxi(30))
+  player.press("n1tu\r" + "fn1tu\r".repeat(4))
+  expect player.screen.contains("Shift over: 1 of 5, and $30 in tips. You may hold the spanner.")
+  player.press("f")
+  expect player.screen.contains("Fare 1/5") and player.screen.contains("Solved 0  Tips $0")
 }

@@ -1,0 +1,77 @@
+import ./gauges { Readings }
+import ./scenes { Check, Road, Scene }
+
+// Peeks at the faults, by ending a copy of the ride.
+fn Game.hidden_faults(self) -> Faults {
+  var spare = copy @ride
+  spare.diagnose(faults.all_pairs()[0])
+  spare.answer() else panic("a diagnosis ends the ride")
+}
+
+fn Game.win(edit self) { @ride.diagnose(@hidden_faults()) }
+
+test "a shift is five fares, and the money left in the solved ones is the tips" {
+  var game = Game.new(1)
+  for fuel in [30, 24, 19, 15, 12] {
+    game.take_next_fare()  // This does nothing in the first fare, which isn't over.
+    expect game.ride.fuel == fuel and game.hunch == Hunch {} and not game.is_shift_over()
+    game.hunch.part = :dynamo
+    game.ride.request(:idle)
+    if fuel == 19 {
+      for _ in 0..1000 { game.ride.tick() }
+    } else {
+      game.win()
+    }
+  }
+
+  expect game.is_shift_over() and game.score() == Score { solved: 4, tips: 26 + 20 + 11 + 8 }
+  game.take_next_fare()
+  expect game.fare == :tourists and game.score() == Score {}
+}
+
+test "a wrong diagnosis earns nothing" {
+  var game = Game.new(1)
+  game.ride.diagnose(
+    faults.all_pairs().first_where(pair => pair != game.hidden_faults()) else panic("there are 96")
+  )
+  expect game.score() == Score {}
+}
+
+test "every pair of faults turns up, and a seed repeats its taxis" {
+  var dealt = Set<Faults>()
+  for seed in 0..1000 { dealt.add(Game.new(u64(seed)).hidden_faults()) }
+  expect dealt.size == 96 and Game.new(7).hidden_faults() == Game.new(7).hidden_faults()
+}
+
+// The player below can't see a gap of less than 5 °C, 5 psi or 4 A.
+fn look_alike(a: Readings, b: Readings) -> Bool {
+  (a.temperature - b.temperature).abs() < 5
+    and (a.oil - b.oil).abs() < 5
+    and (a.charge - b.charge).abs() < 4
+}
+
+fn suspects(ride: Ride) -> List<Faults> {
+  faults.all_pairs().filter(pair => scenes.all_scenes().all(scene => {
+    if ride.finding(scene) is some(seen) { look_alike(seen, pair.pattern(scene)) } else { true }
+  }))
+}
+
+fn separates(scene: Scene, pairs: [Faults]) -> Bool {
+  pairs.all(a => pairs.all(b => a == b or not look_alike(a.pattern(scene), b.pattern(scene))))
+}
+
+test "in the poorest fare, three streets leave a doubt, and one well-chosen check settles it" {
+  street = each(Street.all[..Road.all.size])
+  poorest = Fare.all.map(fare => fare.fuel).min() else panic("there are fares")
+  for hidden in faults.all_pairs() {
+    var ride = Ride.new(hidden, poorest, street)
+    for _ in 0..3 * scenes.ticks_per_scene { ride.tick() }
+    shortlist = suspects(ride)
+    expect shortlist.size > 1
+
+    check = Check.all.first_where(check => separates(:check(check), shortlist))
+    ride.request(check else panic("no check separates {shortlist}"))
+    for _ in 0..scenes.ticks_per_scene { ride.tick() }
+    expect suspects(ride) == [hidden] and ride.outcome is none and ride.fuel >= 3
+  }
+}
