@@ -4,6 +4,7 @@ import extra/tui { Run }
 import ./game { Fare, Game }
 import ./instruments
 import ./ride { Ride }
+import ./scenery
 import ./scenes { Check }
 import ./style
 import ./verdict
@@ -29,7 +30,12 @@ table driver_says(check: Check) -> Str {
 
 pub fn show(edit state: Game) {
   header(state)
-  verdict.show(state)
+  if state.ride.outcome is some(outcome) {
+    verdict.show(state, outcome)
+  } else {
+    scenery.show(state.ride)
+  }
+
   instruments.show(state.ride)
   if state.ride.outcome is none {
     offer_checks(edit state.ride)

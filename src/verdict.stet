@@ -30,9 +30,8 @@ table reputation(solved: Int) -> Str {
   else  => "The best ear in Havana."
 }
 
-// Shows nothing while the ride goes on.
-pub fn show(state: Game) {
-  outcome = state.ride.outcome else return
+// This takes four rows, as the scenery did, so that the traces stay where they were.
+pub fn show(state: Game, outcome: Outcome) {
   answer = state.ride.answer() else panic("a ride that's over gives its answer")
   ui.label(
     " {headline(outcome, answer)}",
@@ -44,5 +43,7 @@ pub fn show(state: Game) {
     score = state.score()
     summary = "{score.solved} of {Fare.all.size}, and ${score.tips} in tips"
     ui.label(" Shift over: {summary}. {reputation(score.solved)}", style: style.key)
+  } else {
+    ui.label("")
   }
 }
