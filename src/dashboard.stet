@@ -37,11 +37,7 @@ pub fn show(edit state: Game) {
   }
 
   instruments.show(state.ride)
-  if state.ride.outcome is none {
-    offer_checks(edit state.ride)
-  } else {
-    offer_next_fare(edit state)
-  }
+  if state.ride.outcome is none { offer_checks(edit state) } else { offer_next_fare(edit state) }
 }
 
 fn header(state: Game) {
@@ -64,14 +60,19 @@ fn header(state: Game) {
   })
 }
 
-fn offer_checks(edit state: Ride) {
-  remark(state)
-  check_menu(state)
+fn offer_checks(edit state: Game) {
+  remark(state.ride, state.is_paused)
+  check_menu(state.ride)
   for check in Check.all {
-    // The menu already shows a check as unavailable if it would be refused.
     if ui.is_pressed(:char(key_for(check))) {
-      state.request(check) catch _ {}
+      // The menu already shows a check as unavailable if it would be refused.
+      state.ride.request(check) catch _ { continue }
+      state.is_paused = false
     }
+  }
+
+  if ui.is_pressed(:char('p'), help: if state.is_paused { "drive on" } else { "pause" }) {
+    state.is_paused = not state.is_paused
   }
 }
 
@@ -82,8 +83,10 @@ fn offer_next_fare(edit state: Game) {
   if ui.is_pressed(:char('f'), help: help) { state.take_next_fare() }
 }
 
-fn remark(state: Ride) {
-  if state.check is some(running) {
+fn remark(state: Ride, is_paused: Bool) {
+  if is_paused {
+    ui.label(" Paused. “Take your time. It isn't burning anything.”", style: style.key)
+  } else if state.check is some(running) {
     ui.label(" {driver_says(running)}")
   } else if state.fuel <= low_fuel {
     ui.label(" “We're running on fumes. Tell me what's wrong with her, now!”", style: style.bad)

@@ -6,7 +6,7 @@ import ./gauges { BadGauge, Gauge, Lie }
 import ./ride { Ride }
 import ./scenes { Street }
 
-pub type Page = dashboard | notebook
+pub type Page = help | dashboard | notebook
 
 // The fares of a shift, in order. Each has less fuel money than the last, in pesos.
 pub table Fare | passenger: Str       | fuel: Size {
@@ -33,7 +33,8 @@ pub type Game {
   pub readonly fare: Fare = :tourists,
   pub ride: Ride,
   pub hunch: Hunch = Hunch {},
-  pub page: Page = :dashboard,
+  pub page: Page = :help,
+  pub is_paused: Bool = false,
 }
 
 fn draw_ride(edit rng: random.Rng, fare: Fare) -> Ride {
@@ -50,7 +51,9 @@ pub fn Game.new(seed: u64) -> Game {
 }
 
 // The taxi only moves while the player can see its gauges.
-pub fn Game.is_driving(self) -> Bool { @page is :dashboard and @ride.outcome is none }
+pub fn Game.is_driving(self) -> Bool {
+  @page is :dashboard and not @is_paused and @ride.outcome is none
+}
 
 // Tells the driver what's marked in the notebook, if that's a whole diagnosis.
 pub fn Game.diagnose(edit self) {
@@ -77,5 +80,6 @@ pub fn Game.take_next_fare(edit self) {
   @fare = @fare.next() else :tourists
   @ride = draw_ride(edit @rng, @fare)
   @hunch = Hunch {}
+  @is_paused = false
   @page = :dashboard
 }

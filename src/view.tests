@@ -7,7 +7,7 @@ type Player { state: Game, session: ui.Session, screen: Text = "" }
 fn Player.new(take ride: Ride) -> Player {
   var player = Player { state: Game.new(1), session: ui.Session.new((80, 24)) }
   player.state.ride = ride
-  player.press("")
+  player.press("\r")
   player
 }
 
@@ -127,4 +127,33 @@ test "the fifth verdict sums up the shift" {
   expect player.screen.contains("Shift over: 1 of 5, and $30 in tips. You may hold the spanner.")
   player.press("f")
   expect player.screen.contains("Fare 1/5") and player.screen.contains("Solved 0  Tips $0")
+}
+
+test "the taxi waits during a pause and on the help page" {
+  (stop, sign, go) = each(("p", "Paused", "p"), ("?", "You get one try", "\r"))
+  var player = Player.new(hot_taxi(30))
+  player.press(stop)
+  player.wait(20)
+  expect player.screen.contains(sign) and player.state.ride.samples().is_empty()
+  player.press(go)
+  player.wait(5)
+  expect player.number_after("Fuel $") == 29
+}
+
+test "asking for a check ends a pause" {
+  var player = Player.new(hot_taxi(30))
+  player.press("pi")
+  player.wait(5)
+  expect player.state.ride.finding(:check(:idle)) is not none
+}
+
+test "in a window that's too small, no fuel is burned or spent" {
+  var player = Player.new(hot_taxi(30))
+  player.session.resize(each((79, 24), (80, 23)))
+  player.press("")
+  player.press("r")
+  player.wait(20)
+  expect player.screen.contains("80 by 24") and player.state.ride.fuel == 30
+  player.press("q")
+  expect player.session.has_quit()
 }
