@@ -19,6 +19,16 @@ test "q quits, and the terminal is put back" {
   expect Stdout.out.contains("Fuel")
 }
 
+test "a seed deals a known taxi, which can be diagnosed" {
+  run_as_written()
+  Env.arguments = ["--seed", "9"]
+  for (time, keys) in [(1s, "\r"), (2s, "h"), (9s, "n1tu\r"), (10s, "q")] {
+    Stdin.after(time, keys)
+  }
+
+  expect main() == 0 and Stdout.out.contains("Both right!")
+}
+
 test "Ctrl-C isn't a success" {
   run_as_written()
   Stdin.after(1s, "\x03")

@@ -1,4 +1,6 @@
-import ./faults
+import extra/tui { Run }
+import ./faults { Faults }
+import ./gauges { BadGauge }
 import ./ride { Ride }
 
 // A game on a screen of 80 by 24, with no terminal.
@@ -156,4 +158,62 @@ test "in a window that's too small, no fuel is burned or spent" {
   expect player.screen.contains("80 by 24") and player.state.ride.fuel == 30
   player.press("q")
   expect player.session.has_quit()
+}
+
+// The screen with its colors.
+fn Player.styled_screen(edit self) -> List<List<Run>> {
+  @session.render((edit provider) => with ui.View = edit provider { show(edit @state) }).runs()
+}
+
+test "two taxis whose needles agree look the same on every page, until a check parts them" {
+  one = Faults { part: :bearings, bad_gauge: BadGauge { gauge: :charge, lie: :low } }
+  other = Faults { part: :dynamo, bad_gauge: BadGauge { gauge: :oil, lie: :low } }
+  var first = Player.new(Ride.new(one, 30, :malecon))
+  var second = Player.new(Ride.new(other, 30, :malecon))
+  for keys in ["", "", "", "h", "n", "5cd", "7o", "n?", "\r", "i"] {
+    expect first.styled_screen() == second.styled_screen()
+    first.press(keys)
+    second.press(keys)
+    first.wait(5)
+    second.wait(5)
+  }
+
+  expect first.screen != second.screen
+}
+
+// A choice is one of the keys that the page listens for, or else a second's wait.
+type Choices = List<u8> where it.size <= 80
+
+test "whatever is pressed, fuel goes only on a street or a check" (seed: u64, choices: Choices) {
+  var player = Player.new(Game.new(seed).ride)
+  for choice in choices {
+    earlier = copy player.state
+    events = player.session.active_events()
+    is_waiting = choice % 4 == 0
+    if is_waiting {
+      player.wait(1)
+    } else {
+      player.session.send_event(events[choice / 4 % events.size])
+    }
+
+    player.press("")
+    if player.session.has_quit() { return }
+    if player.state.fare != earlier.fare {
+      expect earlier.ride.outcome is not none
+      continue
+    }
+
+    ride = player.state.ride
+    for_street = if ride.street == earlier.ride.street { 0 } else { 1 }
+    for_check = if earlier.ride.check is none { ride.check?.cost else 0 } else { 0 }
+    expect ride.fuel == earlier.ride.fuel - for_street - for_check
+  }
+}
+
+test "every page can be drawn in a window of any size" (columns: u8, rows: u8) {
+  var player = Player.new(hot_taxi(30))
+  player.wait(1)
+  player.session.resize((Int(columns), Int(rows)))
+  for keys in ["", "?", "\r", "n1tu", "\r"] { player.press(keys) }
+  expect (player.state.ride.outcome == :solved) == (columns >= 80 and rows >= 24)
 }

@@ -1,6 +1,4 @@
-// Types into the built program, PROGRAM, on a terminal of its own, and checks what it draws.
-//
-// Keep this to starting, a key or two and quitting. Test whole screens with a ui.Session.
+// Plays one fare of the built program, PROGRAM, on a terminal of its own.
 import exec
 import net
 import settings
@@ -25,13 +23,21 @@ fn main() {
     input_permit: exec.any_input(),
   }
 
-  // To pass arguments, write "{program} ARG" in place of `program`.
   :started(child) = exec.start(program, options) else panic("it didn't start")
   terminal = Exec.stream(child, :input) else panic("it has no terminal")
   var screen = tui.Pane.new(80, 24, 0)
   wait_for(terminal, edit screen, "OLD TAXI")
   terminal.add("\r".bytes)
-  wait_for(terminal, edit screen, "Fuel")
+  wait_for(terminal, edit screen, "Heater on $3")
+
+  // The faults are random, so this guess gets a verdict, but seldom a good one.
+  terminal.add("h".bytes)
+  wait_for(terminal, edit screen, "In Havana!")
+  wait_for(terminal, edit screen, "Dotted: a healthy taxi")
+  terminal.add("n".bytes)
+  wait_for(terminal, edit screen, "Which part fails?")
+  terminal.add("1tu\r".bytes)
+  wait_for(terminal, edit screen, "That gauge was borrowed")
   terminal.add("q".bytes)
 
   // Read to the end, since it can't end while the terminal's buffer is full.
