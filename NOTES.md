@@ -13,3 +13,17 @@
 4. I win if I name both faults before the fuel runs out, and in no other way.
 5. Every fare has enough money to find both faults without guessing.
 6. Until the fare is over, the screen tells me nothing about the faults but what the needles show.
+
+## Other rules
+- The first street of a fare is free, and each later one is paid for as the taxi turns into it. So
+  at $0 the player still has until the end of that street, and the last pesos can go on a check.
+- A street and a check each take five seconds. A check starts at once, and the street that it
+  interrupted is then driven again from its start, at no charge.
+- A check can be repeated, at its full price, but can't be asked for while another is running.
+- The notebook records a road or a check only when it has run to its end.
+- No fuel is burned in the notebook, on the help page, in a pause or in a window that's too small.
+  Asking for a check ends a pause.
+- A diagnosis can be given during a check, whose price isn't returned.
+- A needle stops at the end of its dial, so an oil gauge that reads low shows 0 with the engine off.
+- Each fare draws its pair afresh from all 96, and has less money than the last whether or not that
+  one was solved. Nothing is saved between runs.
