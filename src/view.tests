@@ -181,14 +181,15 @@ test "two taxis whose needles agree look the same on every page, until a check p
   expect first.screen != second.screen
 }
 
-// A choice is one of the keys that the page listens for, or else a second's wait.
+// A choice is one of the keys that the page listens for, apart from q, or else a second's wait.
 type Choices = List<u8> where it.size <= 80
 
 test "whatever is pressed, fuel goes only on a street or a check" (seed: u64, choices: Choices) {
   var player = Player.new(Game.new(seed).ride)
+  player.press("n1tu")  // With a diagnosis marked, random keys can reach the verdict.
   for choice in choices {
     earlier = copy player.state
-    events = player.session.active_events()
+    events = player.session.active_events().filter(event => event != :key(:char('q'), :plain))
     is_waiting = choice % 4 == 0
     if is_waiting {
       player.wait(1)
@@ -197,7 +198,6 @@ test "whatever is pressed, fuel goes only on a street or a check" (seed: u64, ch
     }
 
     player.press("")
-    if player.session.has_quit() { return }
     if player.state.fare != earlier.fare {
       expect earlier.ride.outcome is not none
       continue
