@@ -1,36 +1,7 @@
-import extra/tui { Run }
 import ./faults { Faults }
 import ./gauges { BadGauge }
+import ./player { Player }
 import ./ride { Ride }
-
-// A game on a screen of 80 by 24, with no terminal.
-type Player { state: Game, session: ui.Session, screen: Text = "" }
-
-fn Player.new(take ride: Ride) -> Player {
-  var player = Player { state: Game.new(1), session: ui.Session.new((80, 24)) }
-  player.state.ride = ride
-  player.press("\r")
-  player
-}
-
-fn Player.press(edit self, keys: Str) {
-  @session.send_keys(keys)
-  @screen =
-    @session.render((edit provider) => with ui.View = edit provider { show(edit @state) }).text()
-}
-
-fn Player.wait(edit self, seconds: Int) {
-  for _ in 0..seconds * 4 {
-    @session.advance(250ms)
-    @press("")
-  }
-}
-
-// The first number after `label` on the screen.
-fn Player.number_after(self, label: Str) -> Int {
-  (_, some(rest)) = @screen.cut_text(label) else panic("no {label} in {@screen}")
-  rest[..rest.skip(0, ascii_set("0123456789"))].to_int() else panic("no number after {label}")
-}
 
 fn hot_taxi(fuel: Size) -> Ride { Ride.new(faults.all_pairs()[0], fuel, :malecon) }
 
@@ -158,11 +129,6 @@ test "in a window that's too small, no fuel is burned or spent" {
   expect player.screen.contains("80 by 24") and player.state.ride.fuel == 30
   player.press("q")
   expect player.session.has_quit()
-}
-
-// The screen with its colors.
-fn Player.styled_screen(edit self) -> List<List<Run>> {
-  @session.render((edit provider) => with ui.View = edit provider { show(edit @state) }).runs()
 }
 
 test "two taxis whose needles agree look the same on every page, until a check parts them" {

@@ -1,0 +1,41 @@
+// A player for the tests of every page, who presses keys and reads the screen.
+import extra/term_ui as ui
+import extra/tui { Frame, Run }
+import ./game { Game }
+import ./ride { Ride }
+import ./view
+
+// A game on a screen of 80 by 24, with no terminal.
+pub data Player { state: Game, session: ui.Session, screen: Text = "" }
+
+pub fn Player.new(take ride: Ride) -> Player {
+  var player = Player { state: Game.new(1), session: ui.Session.new((80, 24)) }
+  player.state.ride = ride
+  player.press("\r")
+  player
+}
+
+fn Player.render(edit self) -> Frame {
+  @session.render((edit provider) => with ui.View = edit provider { view.show(edit @state) })
+}
+
+pub fn Player.press(edit self, keys: Str) {
+  @session.send_keys(keys)
+  @screen = @render().text()
+}
+
+pub fn Player.wait(edit self, seconds: Int) {
+  for _ in 0..seconds * 4 {
+    @session.advance(250ms)
+    @press("")
+  }
+}
+
+// The screen with its colors.
+pub fn Player.styled_screen(edit self) -> List<List<Run>> { @render().runs() }
+
+// The first number after `label` on the screen.
+pub fn Player.number_after(self, label: Str) -> Int {
+  (_, some(rest)) = @screen.cut_text(label) else panic("no {label} in {@screen}")
+  rest[..rest.skip(0, ascii_set("0123456789"))].to_int() else panic("no number after {label}")
+}
