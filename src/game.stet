@@ -57,6 +57,28 @@ pub fn Game.is_driving(self) -> Bool {
 
 // Tells the driver what's marked in the notebook, if that's a whole diagnosis.
 pub fn Game.diagnose(edit self) {
+  spec truth = (old @ride).true_faults()
+  spec marks = old @hunch
+  spec is_whole = marks.part is not none and marks.gauge is not none and marks.lie is not none
+  spec is_right = marks.part == truth.part
+    and marks.gauge == truth.bad_gauge.gauge
+    and marks.lie == truth.bad_gauge.lie
+
+  // Three marks end the ride, and win it exactly when all three are right.
+  claim if old @ride.outcome is none and is_whole {
+    @ride.outcome is not none and (@ride.outcome == :solved) == is_right
+  } else {
+    identical(@ride, old @ride)
+  }
+
+  // A wrong diagnosis is judged as it was marked.
+  claim if old @ride.outcome is none and @ride.outcome is some(:mistaken(named)) {
+    marks == Hunch { part: named.part, gauge: named.bad_gauge.gauge, lie: named.bad_gauge.lie }
+  }
+
+  claim @ride.fuel == old @ride.fuel and @ride.true_faults() == truth
+  claim identical(self, Game { ..old self, ride: @ride, page: @page })
+
   named = @hunch.as_faults() else return
   @ride.diagnose(named)
   @page = :dashboard

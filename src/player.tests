@@ -1,6 +1,7 @@
 // A player for the tests of every page, who presses keys and reads the screen.
 import extra/term_ui as ui
 import extra/tui { Frame, Run }
+import ./faults { Faults }
 import ./game { Game }
 import ./ride { Ride }
 import ./view
@@ -38,4 +39,21 @@ pub fn Player.styled_screen(edit self) -> List<List<Run>> { @render().runs() }
 pub fn Player.number_after(self, label: Str) -> Int {
   (_, some(rest)) = @screen.cut_text(label) else panic("no {label} in {@screen}")
   rest[..rest.skip(0, ascii_set("0123456789"))].to_int() else panic("no number after {label}")
+}
+
+// The key that the notebook prints just before a choice's title.
+fn Player.key_beside(self, title: Str) -> Text {
+  for line in @screen.lines() {
+    if line.cut_text(" {title}") is (before, some(_)) and before.char_list() is [.., mark, key] {
+      if mark is ' ' | '▸' { return "{key}" }
+    }
+  }
+
+  panic("no key for {title} in {@screen}")
+}
+
+// With the notebook open, marks a diagnosis by the keys that are printed there.
+pub fn Player.mark(edit self, named: Faults) {
+  titles = [named.part.title, named.bad_gauge.gauge.title, named.bad_gauge.lie.title]
+  @press(titles.map(title => @key_beside(title)).join(""))
 }

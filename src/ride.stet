@@ -28,6 +28,11 @@ pub type Ride {
   pub readonly ticks: Tick = 0,
   pub readonly outcome: Outcome? = none,
 }
+  // Nobody is stranded with money in hand.
+  claim if @outcome == :stranded { @fuel == 0 }
+
+// Lets other modules' claims speak of the faults. Their code can't call it.
+pub spec fn Ride.true_faults(self) -> Faults { @faults }
 
 // The taxi arrives warm, and with enough in its tank for the first street.
 pub fn Ride.new(hidden: Faults, fuel: Size, street: Street) -> Ride {
@@ -126,7 +131,7 @@ fn Ride.finish_scene(edit self) {
 // There's one guess, and it ends the ride.
 pub fn Ride.diagnose(edit self, named: Faults) {
   claim if old @outcome is none {
-    @outcome is not none and (@outcome == :solved) == (named == old @faults)
+    @outcome == if named == old @faults { Outcome.solved } else { :mistaken(named) }
   } else {
     identical(self, old self)
   }

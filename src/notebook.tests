@@ -1,0 +1,66 @@
+import ./faults { Faults }
+import ./player { Player }
+
+fn open_notebook(hidden: Faults) -> Player {
+  var player = Player.new(Ride.new(hidden, 30, :malecon))
+  player.press("n")
+  player
+}
+
+// How the notebook and the verdict should put a pair of faults.
+fn in_words(pair: Faults) -> Text {
+  gauge = pair.bad_gauge.gauge.name
+  "{pair.part.title}, and the {gauge} gauge {pair.bad_gauge.lie.title}"
+}
+
+test "every pair is won by the keys that the notebook prints beside it" {
+  for hidden in faults.all_pairs() {
+    var player = open_notebook(hidden)
+    player.mark(hidden)
+    expect player.screen.contains(" {in_words(hidden)}?")
+    player.press("\r")
+    expect player.screen.contains("Both right!") and player.screen.contains("Solved 1  Tips $30")
+    expect player.screen.contains(" {in_words(hidden)}.")
+  }
+}
+
+// The pairs that are one mark away from `pair`.
+fn near_misses(pair: Faults) -> List<Faults> {
+  faults.all_pairs().filter(other => {
+    agreements = [
+      other.part == pair.part,
+      other.bad_gauge.gauge == pair.bad_gauge.gauge,
+      other.bad_gauge.lie == pair.bad_gauge.lie,
+    ]
+
+    agreements.count(agrees => agrees) == 2
+  })
+}
+
+test "one wrong mark loses, even if it replaced the right one, and the verdict says which it was" {
+  // These eight pairs have every part, every gauge and every lie.
+  hidden = faults.all_pairs()[each(0..8) * 13]
+  for named in near_misses(hidden) {
+    var player = open_notebook(hidden)
+    player.mark(hidden)
+    player.mark(named)
+    player.press("\r")
+    headline = if named.part == hidden.part { "Right part, but" } else { "Right gauge, wrong part" }
+    expect player.screen.contains(headline) and player.screen.contains("Solved 0  Tips $0")
+    expect player.screen.contains(" {in_words(hidden)}.")
+  }
+}
+
+test "the notebook points to the three marks, and to nothing else" {
+  var player = open_notebook(faults.all_pairs()[0])
+  expect not player.screen.contains("▸")
+  player.press("6os")
+  expect player.screen.count("▸") == 3
+  expect ["▸6 Tired oil pump", "▸o Oil", "▸s is stiff"].all(mark => player.screen.contains(mark))
+}
+
+test "marks that are short of a part, a gauge or a lie don't use up the one try" {
+  var player = open_notebook(faults.all_pairs()[0])
+  player.press(each("", "1", "t", "u", "1t", "1u", "tu") + "\r")
+  expect player.state.ride.outcome is none and player.screen.contains("Mark a part")
+}
