@@ -45,6 +45,8 @@ fn draw_ride(edit rng: random.Rng, fare: Fare) -> Ride {
 
 // The same seed deals the same taxis.
 pub fn Game.new(seed: u64) -> Game {
+  claim result.ride.fuel == result.fare.fuel and result.ride.outcome is none
+
   var rng = random.new(seed)
   first = draw_ride(edit rng, :tourists)
   Game { rng, ride: first }
@@ -86,6 +88,11 @@ pub fn Game.diagnose(edit self) {
 
 // The shift's score, including this fare.
 pub fn Game.score(self) -> Score {
+  // Only a win counts, and its tip is the money that was left.
+  spec is_won = @ride.outcome == :solved
+  claim result.solved == @earlier_score.solved + if is_won { 1 } else { 0 }
+  claim result.tips == @earlier_score.tips + if is_won { @ride.fuel } else { 0 }
+
   if @ride.outcome != :solved { return @earlier_score }
   Score { solved: @earlier_score.solved + 1, tips: @earlier_score.tips + @ride.fuel }
 }
@@ -96,6 +103,16 @@ pub fn Game.is_shift_over(self) -> Bool { @ride.outcome is not none and @fare.ne
 
 // Once a ride is over, moves on to the next fare, or after the last one, to a new shift.
 pub fn Game.take_next_fare(edit self) {
+  // A ride can't be walked away from, and the next starts with all of its money and no marks.
+  claim if old @ride.outcome is none {
+    identical(self, old self)
+  } else {
+    @ride.outcome is none and @ride.fuel == @fare.fuel and @hunch == Hunch {}
+  }
+
+  // The score is carried on, until the shift is over.
+  claim @score() == if (old self).is_shift_over() { Score {} } else { (old self).score() }
+
   if @ride.outcome is none { return }
 
   @earlier_score = if @is_shift_over() { Score {} } else { @score() }

@@ -25,11 +25,13 @@ pub fn Player.press(edit self, keys: Str) {
   @screen = @render().text()
 }
 
+pub fn Player.tick(edit self) {
+  @session.advance(250ms)
+  @press("")
+}
+
 pub fn Player.wait(edit self, seconds: Int) {
-  for _ in 0..seconds * 4 {
-    @session.advance(250ms)
-    @press("")
-  }
+  for _ in 0..seconds * 4 { @tick() }
 }
 
 // The screen with its colors.

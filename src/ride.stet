@@ -36,6 +36,9 @@ pub spec fn Ride.true_faults(self) -> Faults { @faults }
 
 // The taxi arrives warm, and with enough in its tank for the first street.
 pub fn Ride.new(hidden: Faults, fuel: Size, street: Street) -> Ride {
+  claim result.faults == hidden and result.fuel == fuel and result.street == street
+  claim result.outcome is none and result.check is none and result.ticks == 0
+
   scene = Scene.road(street.road)
   actual = engine.settled(hidden.part, scene)
   latest = EngineSample { scene, tick: 0, actual, healthy: engine.healthy(scene) }
@@ -63,6 +66,9 @@ pub fn Ride.finding(self, scene: Scene) -> Readings? {
 }
 
 pub fn Ride.refusal(self, check: Check) -> Refusal? {
+  // The menu offers a check by this answer, so it offers just those that `request` accepts.
+  claim (result is none) == (@outcome is none and @check is none and check.cost <= @fuel)
+
   if @outcome is not none { return :ride_is_over }
   if @check is not none { return :check_is_running }
   if check.cost > @fuel { return :too_little_fuel }
@@ -86,13 +92,32 @@ pub fn Ride.request(edit self, check: Check) {
 }
 
 pub fn Ride.tick(edit self) {
+  spec ends_scene = old @outcome is none and old @ticks == ticks_per_scene - 1
+  spec ends_street = ends_scene and old @check is none
+
+  // Each later street costs a peso, and without one the ride is over. Driving takes nothing else.
+  claim if ends_street and old @fuel > 0 {
+    @fuel == old @fuel - 1 and @street == (old @street).next()
+  } else {
+    @fuel == old @fuel and @street == old @street
+  }
+
+  claim if ends_street and old @fuel == 0 { @outcome == :stranded }
+
+  // A street or a check runs for its whole length and no longer, and then its finding is noted.
+  claim if ends_scene {
+    @ticks == 0 and @check is none and @finding((old self).scene()) == @now().needles
+  } else if old @outcome is none {
+    @ticks == old @ticks + 1 and @check == old @check
+  } else {
+    identical(self, old self)
+  }
+
   // A check is paid for once: while it runs, no more fuel goes and the ride can't end.
   claim if old @check is not none { @fuel == old @fuel and @outcome == old @outcome }
 
   // The needles end every scene on the faults' pattern, whatever came before it.
-  claim if old @outcome is none and old @ticks == ticks_per_scene - 1 {
-    @now().needles == @faults.pattern((old self).scene())
-  }
+  claim if ends_scene { @now().needles == @faults.pattern((old self).scene()) }
 
   // Driving ends a ride only when the money is gone, and never wins it.
   claim @outcome == old @outcome

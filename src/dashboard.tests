@@ -1,0 +1,93 @@
+import extra/tui { Style }
+import ./faults
+import ./player { Player }
+
+fn with_fuel(fuel: Size) -> Player { Player.new(Ride.new(faults.all_pairs()[0], fuel, :malecon)) }
+
+// Each check's key, its title and its price, as README.md has them.
+const price_list: [(Str, Str, Int); 5] = [
+  ("l", "Lights on", 3),
+  ("h", "Heater on", 3),
+  ("i", "Idle", 4),
+  ("e", "Engine off", 5),
+  ("r", "Rev it", 6),
+]
+
+// The style in which the menu lists a check.
+fn Player.menu_style(edit self, title: Str) -> Style {
+  listed = @styled_screen()[22].first_where(run => run.text.contains(title))
+  (listed else panic("no {title} in {@screen}")).style
+}
+
+test "with any amount of money, a check is offered and charged as shown, or is dim and free" {
+  (key, title, price) = each(price_list)
+  for fuel in 0..=30 {
+    var player = with_fuel(fuel)
+    expect player.screen.contains(" {key} {title} ${price}")
+    expect player.number_after("{title} $") == price and player.number_after("Fuel $") == fuel
+    is_offered = not player.menu_style(title).dim
+    expect is_offered == (price <= fuel)
+
+    player.press(key)
+    expect (player.state.ride.check?.title == title) == is_offered
+    expect player.number_after("Fuel $") == if is_offered { fuel - price } else { fuel }
+  }
+}
+
+test "while a check runs, the others are dim, and asking for one costs nothing" {
+  (key, title, price) = each(price_list)
+  var player = with_fuel(30)
+  player.press(key)
+  for _ in 0..5 {
+    for (other_key, other_title, _) in price_list {
+      player.press(other_key)
+      expect player.menu_style(other_title).dim == (other_key != key)
+    }
+
+    expect player.state.ride.check?.title == title and player.menu_style(title).reverse
+    player.wait(1)
+  }
+
+  expect player.state.ride.check is none and player.number_after("Fuel $") == 30 - price
+}
+
+test "no check can be bought where its price isn't on the screen" {
+  var player = with_fuel(30)
+  player.press(each("n", "?", "n1tu\r", "n2tu\r"))
+  expect not player.screen.contains("Rev it")
+  player.press("lhier")
+  expect player.state.ride.check is none and player.state.ride.fuel == 30
+}
+
+test "a check that's refused doesn't end a pause" {
+  var player = with_fuel(5)
+  player.press("pr")
+  player.wait(10)
+  expect player.screen.contains("Paused") and player.number_after("Fuel $") == 5
+}
+
+test "a diagnosis can be given during a check, whose price isn't returned" {
+  var player = with_fuel(30)
+  player.press("r")
+  player.wait(2)
+  player.press("n1tu\r")
+  player.wait(10)
+  expect player.screen.contains("Solved 1  Tips $24")
+}
+
+test "the fuel bar has half a cell for each peso, and the driver warns of the last two" {
+  for fuel in 0..=30 {
+    screen = with_fuel(fuel).screen
+    expect 2 * screen.count("█") + screen.count("▌") == fuel
+    expect screen.contains("running on fumes") == (fuel <= 2)
+  }
+}
+
+test "at $0 the player has until the end of the street, and not a tick longer" {
+  (ticks, headline) = each((19, "Both right!"), (20, "Out of fuel"))
+  var player = with_fuel(0)
+  for _ in 0..ticks { player.tick() }
+  player.press("n1tu\r")
+  if player.state.page is :notebook { player.press("n") }
+  expect player.screen.contains(headline)
+}
