@@ -9,3 +9,6 @@ limits src/main.stet
   only src/notebook may use src/game.Game.diagnose
   only src/dashboard may use src/ride.Ride.request
   only src/view may use src/ride.Ride.tick
+
+  // A page that asked for the answer could learn it early, by playing a copy of the ride to its end.
+  only src/verdict may use src/ride.Ride.answer

@@ -75,3 +75,17 @@ test "in the poorest fare, three streets leave a doubt, and one well-chosen chec
     expect suspects(ride) == [hidden] and ride.outcome is none and ride.fuel >= 3
   }
 }
+
+test "neither the first street nor the last fare's faults rule out any faults" {
+  var with_street = Set<(Faults, Street)>(), with_last_part = Set<(Faults, Part)>()
+  var game = Game.new(1)
+  for _ in 0..15_000 {
+    last = game.hidden_faults()
+    game.win()
+    game.take_next_fare()
+    with_street.add((game.hidden_faults(), game.ride.street))
+    with_last_part.add((game.hidden_faults(), last.part))
+  }
+
+  expect with_street.size == 96 * 9 and with_last_part.size == 96 * 8
+}

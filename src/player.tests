@@ -34,6 +34,12 @@ pub fn Player.wait(edit self, seconds: Int) {
   for _ in 0..seconds * 4 { @tick() }
 }
 
+// Like `wait` on the dashboard, but quicker, since only the last tick is drawn.
+pub fn Player.skip(edit self, seconds: Int) {
+  for _ in 1..seconds * 4 { @state.ride.tick() }
+  if seconds > 0 { @tick() }
+}
+
 // The screen with its colors.
 pub fn Player.styled_screen(edit self) -> List<List<Run>> { @render().runs() }
 

@@ -1,5 +1,7 @@
 // One fare's ride: the taxi, its fuel money and what its needles have done. The faults are private
 // to this module, so the screen can't give them away before the ride is over.
+part ride_lemmas
+
 import ./engine
 import ./faults { Faults }
 import ./gauges { BadGauge, Readings }
@@ -31,6 +33,17 @@ pub type Ride {
   // Nobody is stranded with money in hand.
   claim if @outcome == :stranded { @fuel == 0 }
 
+  // The notebook only has findings that the needles have shown.
+  claim every scene in @finished_scenes {
+    any sample in @history { sample.scene == scene and sample.tick == ticks_per_scene - 1 }
+  }
+
+  claim every sample in @history {
+    if sample.tick == ticks_per_scene - 1 {
+      sample.actual == engine.settled(@faults.part, sample.scene)
+    }
+  }
+
 // Lets other modules' claims speak of the faults. Their code can't call it.
 pub spec fn Ride.true_faults(self) -> Faults { @faults }
 
@@ -50,6 +63,10 @@ pub fn Ride.scene(self) -> Scene {
 }
 
 fn Ride.as_seen(self, sample: EngineSample) -> Sample {
+  // The gauge tells the same lie at every tick, and the truth is kept back until the ride is over.
+  claim result.needles == @faults.bad_gauge.show(sample.actual)
+  claim result.reference == if @outcome is none { sample.healthy } else { sample.actual }
+
   needles = @faults.bad_gauge.show(sample.actual)
   reference = if @outcome is none { sample.healthy } else { sample.actual }
   Sample { scene: sample.scene, tick: sample.tick, needles, reference }
@@ -118,6 +135,7 @@ pub fn Ride.tick(edit self) {
 
   // The needles end every scene on the faults' pattern, whatever came before it.
   claim if ends_scene { @now().needles == @faults.pattern((old self).scene()) }
+  claim if ends_scene { @latest.healthy == engine.healthy((old self).scene()) }
 
   // Driving ends a ride only when the money is gone, and never wins it.
   claim @outcome == old @outcome
@@ -141,6 +159,10 @@ pub fn Ride.tick(edit self) {
 
 // Each street is paid for as the taxi turns into it.
 fn Ride.finish_scene(edit self) {
+  proved require @history.last() is some(last)
+    and last.scene == @scene()
+    and last.tick == ticks_per_scene - 1
+
   @finished_scenes.push_unique(@scene())
   @ticks = 0
   if @check is not none {
@@ -171,29 +193,4 @@ pub fn Ride.answer(self) -> Faults? {
   claim result == if @outcome is none { none } else { some(@faults) }
 
   if @outcome is none { none } else { @faults }
-}
-
-fn Ride.with_gauge(self, bad_gauge: BadGauge) -> Ride {
-  Ride { ..self, faults: Faults { ..@faults, bad_gauge } }
-}
-
-// The ride after a check is requested, or with none, after a tick.
-fn Ride.after(take self, check: Check?) -> Ride {
-  if check is some(wanted) {
-    @request(wanted) catch _ {}
-  } else {
-    @tick()
-  }
-
-  self
-}
-
-// Whether another bad gauge is fitted before a step or after it, the engine, its history and the
-// fuel are the same. So they're the same over a whole ride, which starts the same too.
-pub proof fn a_gauge_never_changes_the_engine(ride: Ride, other: BadGauge, check: Check?) {
-  claim identical(ride.with_gauge(other).after(check), ride.after(check).with_gauge(other))
-  claim identical(
-    Ride.new(ride.with_gauge(other).faults, ride.fuel, ride.street),
-    Ride.new(ride.faults, ride.fuel, ride.street).with_gauge(other),
-  )
 }

@@ -1,3 +1,4 @@
+import ./engine { Part }
 import ./faults
 import ./gauges { Gauge }
 
@@ -121,4 +122,44 @@ test "the end of a ride reveals the faults, and what the engine really did" {
   ride.diagnose(hot_and_low)
   expect ride.answer() == hot_and_low
   expect ride.now().reference == Readings { temperature: 119, oil: 40, charge: 18 }
+}
+
+// The dotted line of a ride that runs `checks`, with a part of a street before each.
+fn dotted_line(hidden: Faults, checks: [Check]) -> List<Readings> {
+  var ride = Ride.new(hidden, 99, :la_rampa)
+  for check in checks {
+    for _ in 0..9 { ride.tick() }
+    ride.request(check)
+    ride.run_scenes(1)
+    expect ride.now().reference == engine.healthy(:check(check))
+  }
+
+  ride.run_scenes(3)
+  ride.samples().map(sample => sample.reference)
+}
+
+test "the dotted line is the same in all 96 taxis, on every road and in every check" {
+  expected = dotted_line(hot_and_low, Check.all)
+  for pair in faults.all_pairs() { expect dotted_line(pair, Check.all) == expected }
+}
+
+test "the dotted line moves just as a needle does when nothing is wrong with it" {
+  // Worn bearings leave the heat and the charge alone, and a worn dynamo leaves the oil.
+  (part, bad_gauge, sound_gauge) = each(
+    (Part.bearings, Gauge.oil, Gauge.temperature),
+    (Part.bearings, Gauge.oil, Gauge.charge),
+    (Part.dynamo, Gauge.charge, Gauge.oil),
+  )
+  hidden = Faults { part, bad_gauge: BadGauge { gauge: bad_gauge, lie: :high } }
+  var ride = Ride.new(hidden, 99, each(Street.all))
+  expect ride.now().needles.on(sound_gauge) == ride.now().reference.on(sound_gauge)
+  for check in Check.all {
+    ride.run_scenes(1)
+    ride.request(check)
+    ride.run_scenes(1)
+  }
+
+  for sample in ride.samples() {
+    expect sample.needles.on(sound_gauge) == sample.reference.on(sound_gauge)
+  }
 }
