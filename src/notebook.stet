@@ -26,7 +26,8 @@ table lie_key(lie: Lie) -> Char {
   :backwards => 'b'
 }
 
-// These put the tables in engine.stet into words, so change the two together.
+// These put the tables in engine.stet into words. reader.tests says what each phrase means, and the
+// tests hold the engine to it.
 table road_sign(part: Part) -> Str {
   :radiator or :water_pump   => "hot, oil low"
   :thermostat or :fan_clutch => "cold, oil high"
@@ -130,7 +131,13 @@ fn gauge_list(marked: Gauge?) {
 }
 
 fn lie_list(marked: Lie?) {
-  ui.label(" How?", style: style.strong)
+  // Without the hint, worn bearings behind a low oil gauge would seem no worse at idle.
+  heading: List<Run> = [
+    Run { text: " How?   ", style: style.strong },
+    Run { text: "A needle stops at the end of its dial.", style: style.faint },
+  ]
+
+  ui.styled_text(heading, wraps: false)
   for lie in Lie.all {
     choice(lie_key(lie), lie.title.pad_end(14) + lie_sign(lie), marked == lie)
   }

@@ -1,5 +1,8 @@
 import ./faults { Faults }
+import ./gauges { BadGauge, Readings }
 import ./player { Player }
+import ./reader { Reader }
+import ./scenes { Scene }
 
 fn open_notebook(hidden: Faults) -> Player {
   var player = Player.new(Ride.new(hidden, 30, :malecon))
@@ -63,4 +66,44 @@ test "marks that are short of a part, a gauge or a lie don't use up the one try"
   var player = open_notebook(faults.all_pairs()[0])
   player.press(each("", "1", "t", "u", "1t", "1u", "tu") + "\r")
   expect player.state.ride.outcome is none and player.screen.contains("Mark a part")
+}
+
+fn read_notebook() -> Reader { Reader.new(open_notebook(faults.all_pairs()[0]).screen) }
+
+fn true_gap(part: Part, scene: Scene) -> Readings {
+  (actual, usual) = (engine.settled(part, scene), engine.healthy(scene))
+  Readings {
+    temperature: actual.temperature - usual.temperature,
+    oil: actual.oil - usual.oil,
+    charge: actual.charge - usual.charge,
+  }
+}
+
+test "each part's sign is true of that part, on every road and in every check" {
+  part = each(Part.all)
+  scene = each(scenes.all_scenes())
+  expect read_notebook().may_cause(part, scene, true_gap(part, scene))
+}
+
+test "no part's sign is true of another part" {
+  signs = read_notebook()
+  part = each(Part.all)
+  described = Part.all.filter(other => {
+    scenes.all_scenes().all(scene => signs.may_cause(part, scene, true_gap(other, scene)))
+  })
+
+  expect described == [part]
+}
+
+test "each lie's sign is true of each gauge, from one end of its dial to the other" {
+  signs = read_notebook()
+  bad_gauge = BadGauge { gauge: each(Gauge.all), lie: each(Lie.all) }
+  gauge = bad_gauge.gauge
+  for truth in gauge.low..=gauge.high {
+    needle = bad_gauge.show(Readings { temperature: truth, oil: truth, charge: truth }).on(gauge)
+    expect signs.may_show(bad_gauge, truth, needle)
+  }
+
+  // Mid-dial is where the dial's needle stands upright.
+  expect gauge.middle() - gauge.low == gauge.high - gauge.middle()
 }

@@ -1,0 +1,162 @@
+// A reader of the notebook, who knows only what's printed in it and what the words mean.
+//
+// It mustn't use the engine's tables or the gauges' formulas, since it's what checks them. It
+// panics at words that it doesn't know, so whoever rewords a sign has to say here what it means.
+import ./engine { Part }
+import ./gauges { BadGauge, Gauge, Lie, Readings }
+import ./scenes { Check, Scene }
+
+// How a check changes what a part does on the road.
+type Effect = cures | changes_nothing | worsens | heats | does_not_heat | stays_cold
+
+fn meaning(sentence: Str) -> List<(Check, Effect)> {
+  match sentence {
+    "The heater cures it" => [(:heater, :cures)]
+    "Revving cures it" => [(:rev, :cures)]
+    "Idling brings it back to normal" | "Fine at idle" => [(:idle, :cures)]
+    "The heater doesn't" => [(:heater, :changes_nothing)]
+    "Revving doesn't" => [(:rev, :changes_nothing)]
+    "It stays cold, even at idle" => [(:idle, :stays_cold)]
+    "Worse at idle" => [(:idle, :worsens)]
+    "Worse when revved" => [(:rev, :worsens)]
+    "Worse with lights" => [(:headlights, :worsens)]
+    "Worse with lights, but never runs hot" => [
+      (:headlights, :worsens),
+      (:headlights, :does_not_heat),
+      (:rev, :does_not_heat),
+    ]
+    "Hot with lights or revs" => [(:headlights, :heats), (:rev, :heats)]
+    else => panic("the reader doesn't know what \"{sentence}\" means")
+  }
+}
+
+// What the notebook says of a part. `heat` and `oil_by_heat` are directions: 1, 0 or -1.
+data PartSign {
+  heat: Int = 0,
+  oil_by_heat: Int = 0,
+  oil: Int = 0,
+  charge: Int = 0,
+  effects: List<(Check, Effect)> = [],
+}
+
+fn number(word: Str) -> Int { word.trim().to_int() else panic("\"{word}\" isn't a number") }
+
+fn numbers_in(text: Str) -> List<Int> { text.words().filter_map(word => word.to_int()) }
+
+fn read_part_sign(row: Str) -> PartSign {
+  var sign = PartSign {}
+  for phrase in row[..16].trim().split_text(", ") {
+    match phrase.words().list() {
+      ["hot"] => sign.heat = 1
+      ["cold"] => sign.heat = -1
+      ["oil", "low"] => sign.oil_by_heat = -1
+      ["oil", "high"] => sign.oil_by_heat = 1
+      ["oil", amount] => sign.oil = number(amount)
+      ["charge", amount] => sign.charge = number(amount)
+      else => panic("the reader doesn't know what \"{phrase}\" means")
+    }
+  }
+
+  for sentence in row[16..].trim().trim_suffix(".").split_text(". ") {
+    sign.effects.append(meaning(sentence))
+  }
+
+  sign
+}
+
+// What the notebook says of one gauge that lies in one way.
+type LieSign = off_by(Int) | half_as_far_from(Int) | mirrored_about(Int)
+
+fn read_lie_sign(screen: Str, bad_gauge: BadGauge) -> LieSign {
+  BadGauge { gauge, lie } = bad_gauge
+  (_, some(lists)) = screen.cut_text("Mid-dial") else panic("no mid-dial in {screen}")
+  [amount, unit, ..] = rest_of_line(lists, gauge.title).words().list() else panic("no mid-dial")
+  expect unit == gauge.unit
+
+  words = rest_of_line(lists, lie.title).trim()
+  match (lie.title, words) {
+    ("reads high", _) => :off_by(error_in(words, unit))
+    ("reads low", _) => :off_by(-error_in(words, unit))
+    ("is stiff", "half as far from mid-dial") => :half_as_far_from(number(amount))
+    ("is backwards", "mirrored about mid-dial") => :mirrored_about(number(amount))
+    else => panic("the reader doesn't know a gauge that {lie.title} and is {words}")
+  }
+}
+
+fn error_in(words: Str, unit: Str) -> Int {
+  errors = words.strip_prefix("always by ") else panic("\"{words}\" gives no errors")
+  number(errors.split_text(", ").filter_map(item => item.strip_suffix(" {unit}"))[0])
+}
+
+fn rest_of_line(text: Str, start: Str) -> Str {
+  (_, some(rest)) = text.cut_text(start) else panic("no {start} in {text}")
+  rest.cut('\n').0
+}
+
+pub type Reader {
+  parts: Map<Part, PartSign>,
+  lies: Map<BadGauge, LieSign>,
+  // Real heat thins the oil by this many psi, for this many degrees.
+  thinning: (Int, Int),
+  knows_that_needles_stop: Bool,
+}
+
+pub fn Reader.new(screen: Str) -> Reader {
+  parts = Map.of(Part.all, part => {
+    (part, read_part_sign(rest_of_line(screen, part.title.pad_end(18))))
+  })
+
+  var lies = Map<BadGauge, LieSign>()
+  for gauge in Gauge.all {
+    for lie in Lie.all {
+      lies[BadGauge { gauge, lie }] = read_lie_sign(screen, BadGauge { gauge, lie })
+    }
+  }
+
+  hint = rest_of_line(screen, "Real heat thins the oil, by")
+  [psi, degrees] = numbers_in(hint) else panic("no rate in {hint}")
+  expect hint == " {psi} psi for {degrees} °C. A lie moves just one needle."
+  knows_that_needles_stop = screen.contains("A needle stops at the end of its dial.")
+  Reader { parts, lies, thinning: (psi, degrees), knows_that_needles_stop }
+}
+
+// Whether the notebook lets this gauge show `needle` when the truth is `truth`.
+pub fn Reader.may_show(self, bad_gauge: BadGauge, truth: Int, needle: Int) -> Bool {
+  // In halves, since a needle that's half as far can be rounded either way.
+  var halves = match @lies[bad_gauge] {
+    :off_by(error) => 2 * (truth + error)
+    :half_as_far_from(middle) => middle + truth
+    :mirrored_about(middle) => 2 * (2 * middle - truth)
+  }
+
+  if @knows_that_needles_stop {
+    halves = halves.clamp(2 * bad_gauge.gauge.low, 2 * bad_gauge.gauge.high)
+  }
+
+  (2 * needle - halves).abs() <= 1
+}
+
+// Whether the notebook lets this part put the engine `gap` away from a healthy one. A check that
+// its sign doesn't mention is like the road.
+pub fn Reader.may_cause(self, part: Part, scene: Scene, gap: Readings) -> Bool {
+  sign = @parts[part]
+  effects = sign.effects.filter(((check, _)) => scene == :check(check)).map(((_, effect)) => effect)
+  if effects.has(:cures) { return gap == Readings { temperature: 0, oil: 0, charge: 0 } }
+  if effects.has(:stays_cold) and gap.temperature >= 0 { return false }
+  if effects.has(:does_not_heat) and gap.temperature > 0 { return false }
+  if gap.temperature.sign() != if effects.has(:heats) { 1 } else { sign.heat } { return false }
+
+  // Any mechanic knows that a stopped engine neither pumps nor charges.
+  if scene == :check(:engine_off) { return gap.oil == 0 and gap.charge == 0 }
+
+  thinned = -gap.temperature * @thinning.0 / @thinning.1
+  if not effects.has(:heats) and thinned.sign() != sign.oil_by_heat { return false }
+
+  changes = [(gap.oil - thinned, sign.oil), (gap.charge, sign.charge)]
+  if effects.has(:worsens) {
+    changes.any(((_, on_road)) => on_road < 0)
+      and changes.all(((now, on_road)) => if on_road == 0 { now == 0 } else { now < on_road })
+  } else {
+    changes.all(((now, on_road)) => now == on_road)
+  }
+}
