@@ -46,6 +46,13 @@ table check_sign(part: Part) -> Str {
   :fan_belt   => "Worse with lights. Hot with lights or revs."
 }
 
+// Without the amounts, a cold engine and a low thermometer would pass, in every check, for a colder
+// engine and a low oil gauge.
+const heat_hints: [Str; 2] = [
+  "Hot is +12 to +21 °C, and cold is -9 to -18 °C.",
+  "Real heat thins the oil, by 2 psi for 3 °C. A lie moves just one needle.",
+]
+
 fn lie_sign(lie: Lie) -> Text {
   errors = Gauge.all.map(gauge => "{gauge.error} {gauge.unit}").join(", ")
   match lie {
@@ -63,7 +70,6 @@ pub fn show(edit state: Game) {
   findings(state.ride)
   ui.label("")
   part_list(state.hunch.part)
-  ui.label("")
   ui.row(() => {
     ui.column(width: :fixed(33), () => gauge_list(state.hunch.gauge))
     ui.column(width: :fill, () => lie_list(state.hunch.lie))
@@ -118,8 +124,7 @@ fn part_list(marked: Part?) {
     choice(part_key(part), text, marked == part)
   }
 
-  hint = "Real heat thins the oil, by 2 psi for 3 °C. A lie moves just one needle."
-  ui.label("   {hint}", style: style.faint)
+  for hint in heat_hints { ui.label("   {hint}", style: style.faint) }
 }
 
 fn gauge_list(marked: Gauge?) {

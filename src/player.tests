@@ -49,8 +49,8 @@ pub fn Player.number_after(self, label: Str) -> Int {
   rest[..rest.skip(0, ascii_set("0123456789"))].to_int() else panic("no number after {label}")
 }
 
-// The key that the notebook prints just before a choice's title.
-fn Player.key_beside(self, title: Str) -> Text {
+// The key that's printed just before the title of a choice or a check.
+pub fn Player.key_beside(self, title: Str) -> Text {
   for line in @screen.lines() {
     if line.cut_text(" {title}") is (before, some(_)) and before.char_list() is [.., mark, key] {
       if mark is ' ' | '▸' { return "{key}" }

@@ -96,6 +96,9 @@ fn rest_of_line(text: Str, start: Str) -> Str {
 pub type Reader {
   parts: Map<Part, PartSign>,
   lies: Map<BadGauge, LieSign>,
+  // The least and the most degrees that "hot" and "cold" can mean.
+  hot: (Int, Int),
+  cold: (Int, Int),
   // Real heat thins the oil by this many psi, for this many degrees.
   thinning: (Int, Int),
   knows_that_needles_stop: Bool,
@@ -113,11 +116,22 @@ pub fn Reader.new(screen: Str) -> Reader {
     }
   }
 
+  amounts = rest_of_line(screen, "Hot is")
+  [warm, hottest, cool, coldest] = numbers_in(amounts) else panic("no amounts in {amounts}")
+  expect amounts == " +{warm} to +{hottest} °C, and cold is {cool} to {coldest} °C."
+
   hint = rest_of_line(screen, "Real heat thins the oil, by")
   [psi, degrees] = numbers_in(hint) else panic("no rate in {hint}")
   expect hint == " {psi} psi for {degrees} °C. A lie moves just one needle."
   knows_that_needles_stop = screen.contains("A needle stops at the end of its dial.")
-  Reader { parts, lies, thinning: (psi, degrees), knows_that_needles_stop }
+  Reader {
+    parts,
+    lies,
+    hot: (warm, hottest),
+    cold: (coldest, cool),
+    thinning: (psi, degrees),
+    knows_that_needles_stop,
+  }
 }
 
 // Whether the notebook lets this gauge show `needle` when the truth is `truth`.
@@ -146,6 +160,9 @@ pub fn Reader.may_cause(self, part: Part, scene: Scene, gap: Readings) -> Bool {
   if effects.has(:does_not_heat) and gap.temperature > 0 { return false }
   if gap.temperature.sign() != if effects.has(:heats) { 1 } else { sign.heat } { return false }
 
+  (least, most) = if gap.temperature > 0 { @hot } else { @cold }
+  if gap.temperature != 0 and not (least <= gap.temperature <= most) { return false }
+
   // Any mechanic knows that a stopped engine neither pumps nor charges.
   if scene == :check(:engine_off) { return gap.oil == 0 and gap.charge == 0 }
 
@@ -159,4 +176,8 @@ pub fn Reader.may_cause(self, part: Part, scene: Scene, gap: Readings) -> Bool {
   } else {
     changes.all(((now, on_road)) => now == on_road)
   }
+}
+
+pub fn Reader.mentions(self, part: Part, check: Check) -> Bool {
+  @parts[part].effects.any(((mentioned, _)) => mentioned == check)
 }

@@ -1,0 +1,139 @@
+// Every fare has enough money to find both faults without guessing, for a player who has nothing
+// but the screen.
+import ./engine { Part }
+import ./faults { Faults }
+import ./game { Fare }
+import ./gauges { BadGauge, Gauge, Readings }
+import ./player { Player }
+import ./reader { Reader }
+import ./ride { Ride }
+import ./scenes { Check, Scene, Street }
+
+// A column of the notebook's table: where the needles rested, and their gaps from a healthy taxi's.
+data Finding { scene: Scene, needles: Readings, gaps: Readings }
+
+fn table_cells(screen: Str, row: Int) -> List<Text> {
+  screen.lines()[row].split_text("│").map(cell => "{cell.trim()}")
+}
+
+// The needle and the gap in one cell of the table, unless it's blank.
+fn read_cell(screen: Str, scene: Scene, gauge: Gauge) -> (Int, Int)? {
+  column = table_cells(screen, 1).find(scene.label()) else panic("no column for {scene}")
+  row = [2, 3, 4].first_where(at => table_cells(screen, at)[0] == gauge.title)
+  cell = table_cells(screen, row else panic("no row for {gauge}"))[column]
+  if cell.is_empty() { return none }
+
+  [needle, gap] = cell.words().filter_map(word => word.to_int()) else panic("can't read {cell}")
+  (needle, gap)
+}
+
+fn read_findings(screen: Str) -> List<Finding> {
+  scenes.all_scenes().filter_map(scene => {
+    temperature = try read_cell(screen, scene, :temperature)
+    oil = try read_cell(screen, scene, :oil)
+    charge = try read_cell(screen, scene, :charge)
+    Finding {
+      scene,
+      needles: Readings { temperature: temperature.0, oil: oil.0, charge: charge.0 },
+      gaps: Readings { temperature: temperature.1, oil: oil.1, charge: charge.1 },
+    }
+  })
+}
+
+// The gaps that the engine could really have, if this is the gauge that lies.
+fn possible_gaps(signs: Reader, finding: Finding, bad_gauge: BadGauge) -> List<Readings> {
+  gauge = bad_gauge.gauge
+  needle = finding.needles.on(gauge)
+  healthy = needle - finding.gaps.on(gauge)
+  var gaps = List<Readings>()
+
+  // Nothing in the notebook says that the truth is within the dial.
+  for truth in gauge.low - 20..=gauge.high + 20 {
+    if not signs.may_show(bad_gauge, truth, needle) { continue }
+    gaps.push(match gauge {
+      :temperature => Readings { ..finding.gaps, temperature: truth - healthy }
+      :oil => Readings { ..finding.gaps, oil: truth - healthy }
+      :charge => Readings { ..finding.gaps, charge: truth - healthy }
+    })
+  }
+
+  gaps
+}
+
+// The pairs that the notebook's signs leave open, after its findings.
+fn narrow(signs: Reader, screen: Str, pairs: [Faults]) -> List<Faults> {
+  findings = read_findings(screen)
+  pairs.filter(pair => findings.all(finding => {
+    possible_gaps(signs, finding, pair.bad_gauge)
+      .any(gap => { signs.may_cause(pair.part, finding.scene, gap) })
+  }))
+}
+
+// Asks for the cheapest new check that the suspects' signs mention, and waits for it.
+fn try_a_check(edit player: Player, signs: Reader, suspects: [Faults]) {
+  done = read_findings(player.screen).map(finding => finding.scene)
+  useful = Check.all.filter(check => {
+    not done.has(:check(check)) and suspects.any(pair => signs.mentions(pair.part, check))
+  })
+
+  player.press("n")
+  check = useful.min_by(check => player.number_after("{check.title} $"))
+    else panic("the notebook has no check for {suspects}")
+  player.press(player.key_beside(check.title))
+  expect player.state.ride.check == check
+  player.skip(5)
+  player.press("n")
+}
+
+test "the notebook's words lead to both faults in the poorest fare, for every pair and street" {
+  set_time_limit(120s)
+  street = each(Street.all)
+  poorest = Fare.all.map(fare => fare.fuel).min() else panic("there are fares")
+  for hidden in faults.all_pairs() {
+    var player = Player.new(Ride.new(hidden, poorest, street))
+    player.skip(15)
+    player.press("n")
+    signs = Reader.new(player.screen)
+    var suspects = narrow(signs, player.screen, faults.all_pairs())
+    while suspects.size > 1 {
+      try_a_check(edit player, signs, suspects)
+      suspects = narrow(signs, player.screen, suspects)
+    }
+
+    expect suspects == [hidden]
+    player.mark(suspects[0])
+    player.press("\r")
+    expect player.screen.contains("Both right!")
+  }
+}
+
+test "each column of the notebook has what the dials showed as its scene ended, or else nothing" {
+  set_time_limit(120s)
+  part = each(Part.all)
+  for hidden in faults.all_pairs().filter(pair => pair.part == part) {
+    var player = Player.new(Ride.new(hidden, 30, :malecon)), seen = List<Finding>()
+    for scene in scenes.all_scenes() {
+      if scene is :check(check) { player.press(player.key_beside(check.title)) }
+      player.skip(4)
+      player.press("n")
+      expect read_findings(player.screen) == seen
+
+      player.press("n")
+      player.skip(1)
+      dials = player.screen
+      player.press("n")
+      findings = read_findings(player.screen)
+      expect findings.size == seen.size + 1 and findings.starts_with(seen)
+      finding = findings[seen.size]
+      expect finding.scene == scene
+      for gauge in Gauge.all {
+        gap = finding.gaps.on(gauge)
+        plus = if gap > 0 { "+" } else { "" }
+        expect dials.contains(" {finding.needles.on(gauge)} {gauge.unit} ({plus}{gap})")
+      }
+
+      seen.push(finding)
+      player.press("n")
+    }
+  }
+}
