@@ -21,6 +21,12 @@ pub fn Readings.on(self, gauge: Gauge) -> Int {
   }
 }
 
+pub spec fn Readings.is_within_dials(self) -> Bool {
+  @is_within(:temperature) and @is_within(:oil) and @is_within(:charge)
+}
+
+spec fn Readings.is_within(self, gauge: Gauge) -> Bool { gauge.low <= @on(gauge) <= gauge.high }
+
 pub table Lie | title: Str {
   high        | "reads high"
   low         | "reads low"
@@ -51,6 +57,8 @@ pub fn BadGauge.show(self, truth: Readings) -> Readings {
   claim every other: Gauge {
     if other != @gauge { result.on(other) == truth.on(other) }
   }
+
+  claim if truth.is_within_dials() { result.is_within_dials() }
 
   value = @distort(truth.on(@gauge))
   match @gauge {

@@ -1,5 +1,6 @@
 // One fare's ride: the taxi, its fuel money and what its needles have done. The faults are private
 // to this module, so the screen can't give them away before the ride is over.
+
 part ride_lemmas
 
 import ./engine
@@ -13,6 +14,10 @@ pub type Refusal = ride_is_over | check_is_running | too_little_fuel
 
 // What the engine did in one tick, beside what a healthy one would have done.
 data EngineSample { scene: Scene, tick: Tick, actual: Readings, healthy: Readings }
+
+spec fn EngineSample.is_within_dials(self) -> Bool {
+  @actual.is_within_dials() and @healthy.is_within_dials()
+}
 
 // The same tick, as the player sees it. The needles are compared with `reference`, which is a
 // healthy taxi during the ride, and what this engine really did once the ride is over.
@@ -33,6 +38,9 @@ pub type Ride {
   // Nobody is stranded with money in hand.
   claim if @outcome == :stranded { @fuel == 0 }
 
+  // Nothing ever goes off the dials.
+  claim @latest.is_within_dials() and every sample in @history { sample.is_within_dials() }
+
   // The notebook only has findings that the needles have shown.
   claim every scene in @finished_scenes {
     any sample in @history { sample.scene == scene and sample.tick == ticks_per_scene - 1 }
@@ -51,6 +59,7 @@ pub spec fn Ride.true_faults(self) -> Faults { @faults }
 pub fn Ride.new(hidden: Faults, fuel: Size, street: Street) -> Ride {
   claim result.faults == hidden and result.fuel == fuel and result.street == street
   claim result.outcome is none and result.check is none and result.ticks == 0
+  claim never panics
 
   scene = Scene.road(street.road)
   actual = engine.settled(hidden.part, scene)
@@ -72,13 +81,26 @@ fn Ride.as_seen(self, sample: EngineSample) -> Sample {
   Sample { scene: sample.scene, tick: sample.tick, needles, reference }
 }
 
-pub fn Ride.now(self) -> Sample { @as_seen(@latest) }
+pub fn Ride.now(self) -> Sample {
+  claim result.needles.is_within_dials() and result.reference.is_within_dials()
+  claim never panics
+
+  @as_seen(@latest)
+}
 
 // Every tick so far, oldest first.
-pub fn Ride.samples(self) -> List<Sample> { @history.map(sample => @as_seen(sample)) }
+pub fn Ride.samples(self) -> List<Sample> {
+  claim result.size == @history.size
+  claim every at in 0..result.size { result[at] == @as_seen(@history[at]) }
+  claim never panics
+
+  @history.map(sample => @as_seen(sample))
+}
 
 // Where the needles came to rest in a scene, if this ride has seen one through.
 pub fn Ride.finding(self, scene: Scene) -> Readings? {
+  claim never panics
+
   if @finished_scenes.has(scene) { @faults.pattern(scene) } else { none }
 }
 
@@ -101,6 +123,7 @@ pub fn Ride.request(edit self, check: Check) {
 
   claim @street == old @street and @outcome == old @outcome and @faults == old @faults
   claim if fails { identical(self, old self) }
+  claim never panics
 
   if @refusal(check) is some(reason) { fail reason }
   @fuel -= check.cost
@@ -141,6 +164,7 @@ pub fn Ride.tick(edit self) {
   claim @outcome == old @outcome
     or (old @outcome is none and old @fuel == 0 and @outcome == :stranded)
   claim @faults == old @faults
+  claim never panics
 
   if @outcome is not none { return }
 
@@ -184,6 +208,7 @@ pub fn Ride.diagnose(edit self, named: Faults) {
   }
 
   claim @fuel == old @fuel and @faults == old @faults
+  claim never panics
 
   if @outcome is not none { return }
   @outcome = if named == @faults { :solved } else { :mistaken(named) }
