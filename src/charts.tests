@@ -74,7 +74,11 @@ fn expect_trace(panel: Panel, gauge: Gauge, samples: [Sample], columns: Int) {
     expect dots.any(y => panel.side(y, needle) == 0)
     if is_dotted { expect dots.any(y => panel.side(y, reference) == 0) }
 
-    // Any other dot is on the way from the needle's last place.
+    // The line has no gaps, and any other dot is on the way from the needle's last place.
+    for y in 0..panel.rows.size * 4 {
+      if panel.side(y, needle) * panel.side(y, previous) < 0 { expect dots.has(y) }
+    }
+
     expect dots.all(y => {
       panel.side(y, needle) == 0
         or panel.side(y, needle) != panel.side(y, previous)

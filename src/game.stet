@@ -107,7 +107,7 @@ pub fn Game.take_next_fare(edit self) {
   claim if old @ride.outcome is none {
     identical(self, old self)
   } else {
-    @ride.outcome is none and @ride.fuel == @fare.fuel and @hunch == Hunch {}
+    @ride.outcome is none and @ride.fuel == @fare.fuel and @hunch == Hunch {} and @is_driving()
   }
 
   // The score is carried on, until the shift is over.

@@ -2,13 +2,13 @@ import ./gauges { Readings }
 import ./scenes { Check, Road, Scene }
 
 // Peeks at the faults, by ending a copy of the ride.
-fn Game.hidden_faults(self) -> Faults {
-  var spare = copy @ride
+pub fn hidden_faults(state: Game) -> Faults {
+  var spare = copy state.ride
   spare.diagnose(faults.all_pairs()[0])
   spare.answer() else panic("a diagnosis ends the ride")
 }
 
-fn Game.win(edit self) { @ride.diagnose(@hidden_faults()) }
+fn Game.win(edit self) { @ride.diagnose(hidden_faults(self)) }
 
 test "a shift is five fares, and the money left in the solved ones is the tips" {
   var game = Game.new(1)
@@ -32,15 +32,15 @@ test "a shift is five fares, and the money left in the solved ones is the tips" 
 test "a wrong diagnosis earns nothing" {
   var game = Game.new(1)
   game.ride.diagnose(
-    faults.all_pairs().first_where(pair => pair != game.hidden_faults()) else panic("there are 96")
+    faults.all_pairs().first_where(pair => pair != hidden_faults(game)) else panic("there are 96")
   )
   expect game.score() == Score {}
 }
 
 test "every pair of faults turns up, and a seed repeats its taxis" {
   var dealt = Set<Faults>()
-  for seed in 0..1000 { dealt.add(Game.new(u64(seed)).hidden_faults()) }
-  expect dealt.size == 96 and Game.new(7).hidden_faults() == Game.new(7).hidden_faults()
+  for seed in 0..1000 { dealt.add(hidden_faults(Game.new(u64(seed)))) }
+  expect dealt.size == 96 and hidden_faults(Game.new(7)) == hidden_faults(Game.new(7))
 }
 
 // The player below can't see a gap of less than 5 °C, 5 psi or 4 A.
@@ -76,16 +76,17 @@ test "in the poorest fare, three streets leave a doubt, and one well-chosen chec
   }
 }
 
-test "neither the first street nor the last fare's faults rule out any faults" {
+test "the fare, its first street and the last fare's part rule out no faults" {
   var with_street = Set<(Faults, Street)>(), with_last_part = Set<(Faults, Part)>()
-  var game = Game.new(1)
+  var with_fare = Set<(Faults, Fare)>(), game = Game.new(1)
   for _ in 0..15_000 {
-    last = game.hidden_faults()
+    last = hidden_faults(game)
     game.win()
     game.take_next_fare()
-    with_street.add((game.hidden_faults(), game.ride.street))
-    with_last_part.add((game.hidden_faults(), last.part))
+    with_fare.add((hidden_faults(game), game.fare))
+    with_street.add((hidden_faults(game), game.ride.street))
+    with_last_part.add((hidden_faults(game), last.part))
   }
 
-  expect with_street.size == 96 * 9 and with_last_part.size == 96 * 8
+  expect with_fare.size == 96 * 5 and with_street.size == 96 * 9 and with_last_part.size == 96 * 8
 }

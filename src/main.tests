@@ -46,3 +46,17 @@ test "it says so if there's no terminal" {
   Terminal.attached = false
   expect main() == 1 and Log.lines.any(line => line.contains("can't use the terminal"))
 }
+
+test "without a seed, runs deal different taxis" {
+  run_as_written()
+  var outputs = Set<Text>()
+  for _ in 0..5 {
+    Stdout.out.clear()
+    Stdin.after(1s, "\rn1tu\r")
+    Stdin.after(2s, "q")
+    expect main() == 0 and Stdout.out.contains("That gauge was borrowed")
+    outputs.add(Stdout.out.utf8_lossy())
+  }
+
+  expect outputs.size > 1
+}

@@ -107,3 +107,12 @@ test "each lie's sign is true of each gauge, from one end of its dial to the oth
   // Mid-dial is where the dial's needle stands upright.
   expect gauge.middle() - gauge.low == gauge.high - gauge.middle()
 }
+
+test "a gap in the findings is dim only if it's 0" {
+  var player = Player.new(Ride.new(faults.all_pairs()[0], 30, :malecon))
+  player.skip(5)
+  player.press("n")
+  screen = player.styled_screen()
+  expect screen[2].any(run => run.text.contains("+27") and not run.style.dim)
+  expect screen[4].any(run => run.text.contains(" 0") and run.style.dim)
+}

@@ -122,6 +122,7 @@ pub fn Ride.request(edit self, check: Check) {
   }
 
   claim @street == old @street and @outcome == old @outcome and @faults == old @faults
+  claim identical(self, Ride { ..old self, fuel: @fuel, check: @check, ticks: @ticks })
   claim if fails { identical(self, old self) }
   claim never panics
 

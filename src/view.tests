@@ -1,4 +1,5 @@
 import ./faults { Faults }
+import ./game { Fare }
 import ./gauges { BadGauge }
 import ./player { Player }
 import ./ride { Ride }
@@ -182,4 +183,56 @@ test "every page can be drawn in a window of any size" (columns: u8, rows: u8) {
   player.session.resize((Int(columns), Int(rows)))
   for keys in ["", "?", "\r", "n1tu", "\r"] { player.press(keys) }
   expect (player.state.ride.outcome == :solved) == (columns >= 80 and rows >= 24)
+}
+
+test "a tick takes a quarter of a second, however often keys are pressed" {
+  var player = Player.new(hot_taxi(30))
+  for step in 1..=100 {
+    player.session.advance(50ms)
+    player.press("x")
+    expect player.state.ride.samples().size == step / 5
+  }
+}
+
+test "a check waits too, in the notebook, on the help page and in a pause" {
+  (stop, go) = each(("n", "n"), ("n", "\x1b"), ("?", "\r"), ("?", "\x1b"), ("p", "p"))
+  var player = Player.new(hot_taxi(30))
+  player.press("i" + stop)
+  player.wait(20)
+  expect player.state.ride.samples().is_empty()
+  player.press(go)
+  player.wait(5)
+  expect player.state.ride.finding(:check(:idle)) is not none
+}
+
+test "the screen says what a street costs, and what the dotted line is" {
+  var player = Player.new(hot_taxi(30))
+  expect player.screen.contains("Dotted: a healthy taxi.")
+  player.press("?")
+  price = player.number_after("drives itself, for $")
+  player.press("\r")
+  player.wait(5)
+  expect player.number_after("Fuel $") == 30 - price
+}
+
+test "a shift's summary counts just the fares that were solved" {
+  (wins, tips, reputation) = each(
+    (0, 0, "Have you thought of bicycles?"),
+    (2, 54, "You may hold the spanner."),
+    (3, 73, "The drivers know your name."),
+    (4, 88, "The drivers know your name."),
+    (5, 100, "The best ear in Havana."),
+  )
+  var player = Player.new(hot_taxi(30))
+  for at, fare in Fare.all {
+    player.press("f")
+    expect player.screen.contains("Fare {at + 1}/5: {fare.passenger}")
+    hidden = game.hidden_faults(player.state)
+    wrong = faults.all_pairs().first_where(pair => pair != hidden) else panic("there are 96")
+    player.press("n")
+    player.mark(if at < wins { hidden } else { wrong })
+    player.press("\r")
+  }
+
+  expect player.screen.contains("Shift over: {wins} of 5, and ${tips} in tips. {reputation}")
 }
