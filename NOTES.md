@@ -11,7 +11,7 @@
 2. A bad gauge changes only its own reading, and never the engine.
 3. A check costs exactly the fuel that was shown beforehand, and one that's refused costs nothing.
 4. I win if I name both faults before the fuel runs out, and in no other way.
-5. Every fare has enough money to find both faults without guessing.
+5. Every fare has enough money to find both faults without guessing, from what's on the screen.
 6. Until the fare is over, the screen tells me nothing about the faults but what the needles show.
 
 ## Other rules
@@ -25,5 +25,7 @@
   Asking for a check ends a pause.
 - A diagnosis can be given during a check, whose price isn't returned.
 - A needle stops at the end of its dial, so an oil gauge that reads low shows 0 with the engine off.
+- The notebook says by how much "hot" and "cold" can be out, and that a needle stops, since rule 5
+  needs both.
 - Each fare draws its pair afresh from all 96, and has less money than the last whether or not that
   one was solved. Nothing is saved between runs.

@@ -61,22 +61,42 @@ a tip. After each fare, the dotted traces change to show what the engine really 
 
 ## What's proved
 
-- Any two pairs of faults differ in some check by at least 8 °C, 8 psi or 6 A. A check that runs to
-  its end leaves the needles on its pair's pattern, whatever came before it.
-- Swapping one bad gauge for another changes nothing in the engine, its history or the fuel, at the
-  start of a ride, as it's driven or in a check. The two good gauges show the truth.
-- A check starts exactly when the ride is going, no other check is running and the money covers it.
-  It takes just its price, and no more fuel goes while it runs. A check that's refused changes nothing.
-- A diagnosis wins exactly when it names both faults and the ride is still going. Driving never wins
-  a ride, and ends one only when the money is gone.
+- **Patterns.** Any two pairs of faults differ in some check by at least 8 °C, 8 psi or 6 A. A street
+  or a check that runs to its end leaves the needles on its pair's pattern, whatever came before it.
+- **Gauges.** Swapping one bad gauge for another changes nothing in the engine, its history or the
+  fuel, at the start of a ride, as it's driven or in a check. The two good gauges show the truth, the
+  bad one distorts every tick by the same rule, and no reading goes off its dial.
+- **Checks.** A check starts exactly when the ride is going, no other check is running and the money
+  covers it. It takes just its price, and runs for its whole length with no more fuel going, unless a
+  diagnosis ends the ride. A check that's refused changes nothing.
+- **Money.** Each fare starts with all of its money. Each street after the first costs $1, and driving
+  takes nothing else. Driving ends a ride exactly when a street ends at $0, and never wins it.
+- **Winning.** A diagnosis with all three marks ends a ride that's still going, and wins exactly when
+  all three are right. With fewer marks, or after the end, it leaves the ride as it was. Only a win
+  adds to the score, and its tip is the money that was left.
+- **No giveaways.** Take two taxis that start on the same street with the same money, and are asked
+  for the same checks at the same ticks. As long as their needles have agreed and the ride is going,
+  so do their dotted lines, findings, money, streets and the checks on offer, whatever their faults.
 
-The proofs are about calls that return, and don't rule out a panic.
+The proofs stop at the rules, in src/game.stet and src/ride.stet and what they call. None is about a
+key or the screen. Starting, driving, checking and diagnosing a `Ride` are proved never to panic. The
+other proofs are about calls that return.
+
+The compiler also holds the code to the limits in package.stet, which say which module may start,
+drive, check or diagnose a ride, and that only the verdict may ask for its answer.
 
 ## What's only tested
 
-- The screens and the keys, including that the price on the screen is the one that's charged, and
-  that two taxis whose needles agree look alike (tried on one such couple).
-- That a street costs $1, and the shift's score.
-- That the poorest fare is enough. For all 96 pairs, three streets and one well-chosen check find
-  both faults with money to spare.
-- How each part and each lie moves the needles. The notebook's wording of that was checked by hand.
+- **The keys.** All 96 pairs are won by the keys that the notebook prints. For eight of them, every
+  diagnosis with one wrong mark is tried, and loses.
+- **The prices on the screen.** Each check is offered and charged as shown, at every amount up to $30.
+- **That the screen adds no giveaway.** All 96 taxis look the same but for their readings, and wholly
+  so if their needles agree. That's tried on each page, each kind of road and each check.
+- **The deal.** Any pair can turn up in any fare, and on any first street.
+- **The instruments.** In all 96 taxis, each dial and chart is read back dot by dot and compared with
+  its own gauge, and the notebook's findings are compared with the dials.
+- **How each part and each lie moves the needles, and that the notebook's signs say so.**
+  src/reader.tests says what each phrase means, and those meanings were written by hand.
+- **That the poorest fare is enough.** A player who has only the screen solves all 96 pairs on $12,
+  from every street, without guessing. That player reads numbers exactly and makes no slips.
+- The clock, the pauses, small windows and the terminal. The scenery is barely tested.
