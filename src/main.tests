@@ -2,6 +2,7 @@
 import sockets { FakeSignals }
 import system { FakeEnv, FakeLog, FakeStdin, FakeStdout }
 import unix { FakeTerminal }
+import extra/tui
 
 with Env = FakeEnv.new(),
   Log = FakeLog.new(),
@@ -59,4 +60,23 @@ test "without a seed, runs deal different taxis" {
   }
 
   expect outputs.size > 1
+}
+
+// Plays the taxi of seed 9, with a second between the presses, and returns the last screen.
+fn screen_after(presses: [Str]) -> Text {
+  Env.arguments = ["--seed", "9"]
+  Stdout.out.clear()
+  for at, keys in presses { Stdin.after(1s * (at + 1), keys) }
+  Stdin.after(1s * (presses.size + 1) + 100ms, "q")
+  expect main() == 0
+
+  (drawn, _) = Stdout.out.cut_bytes("\x1b[?1049l")  // This puts the shell's screen back.
+  var emulator = tui.Pane.new(80, 24, 0)
+  _ = emulator.push(drawn)
+  emulator.frame(0).text()
+}
+
+test "Alt-h on the help page doesn't buy the heater" {
+  run_as_written()
+  expect screen_after(["\x1bh", "\r"]).contains("Fuel $30")
 }
