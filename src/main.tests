@@ -80,3 +80,19 @@ test "Alt-h on the help page doesn't buy the heater" {
   run_as_written()
   expect screen_after(["\x1bh", "\r"]).contains("Fuel $30")
 }
+
+test "on every page, a key that's pasted or pressed with Alt does nothing" {
+  run_as_written()
+  to_page = each("", "\r", "\rn5ou", "\rn5ou\r")
+  expected = screen_after([to_page, ""])
+  for key in "lhiernpfq?12345678tocudsb\r".chars {
+    (with_alt, pasted) = ("\x1b{key}", "\x1b[200~{key}\x1b[201~")
+    expect screen_after([to_page, with_alt]) == expected
+    expect screen_after([to_page, pasted]) == expected
+  }
+}
+
+test "Esc by itself leaves the help page and the notebook" {
+  run_as_written()
+  expect screen_after([each("", "\rn"), "\x1b"]).contains("Fuel $30")
+}
