@@ -24,6 +24,8 @@
 - No fuel is burned in the notebook, on the help page, in a pause or in a window that's too small.
   Asking for a check ends a pause.
 - A diagnosis can be given during a check, whose price isn't returned.
+- A key that's pasted, or pressed with Alt, does nothing. A terminal can't tell Alt from an Esc that
+  comes within 50 ms before a key, so those two presses do nothing either.
 - A needle stops at the end of its dial, so an oil gauge that reads low shows 0 with the engine off.
 - The notebook says by how much "hot" and "cold" can be out, and that a needle stops, since rule 5
   needs both.
