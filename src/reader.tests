@@ -163,9 +163,6 @@ pub fn Reader.may_cause(self, part: Part, scene: Scene, gap: Readings) -> Bool {
   (least, most) = if gap.temperature > 0 { @hot } else { @cold }
   if gap.temperature != 0 and not (least <= gap.temperature <= most) { return false }
 
-  // Any mechanic knows that a stopped engine neither pumps nor charges.
-  if scene == :check(:engine_off) { return gap.oil == 0 and gap.charge == 0 }
-
   thinned = -gap.temperature * @thinning.0 / @thinning.1
   if not effects.has(:heats) and thinned.sign() != sign.oil_by_heat { return false }
 

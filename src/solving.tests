@@ -107,6 +107,17 @@ test "the notebook's words lead to both faults in the poorest fare, for every pa
   }
 }
 
+test "stopping the engine doesn't make worn bearings and a low charge gauge pass for a dynamo" {
+  hidden = Faults { part: :bearings, bad_gauge: BadGauge { gauge: :charge, lie: :low } }
+  var player = Player.new(Ride.new(hidden, 30, :malecon))
+  player.skip(15)
+  player.press("e")
+  player.skip(5)
+  player.press("n")
+  suspects = narrow(Reader.new(player.screen), player.screen, faults.all_pairs())
+  expect suspects.map(pair => pair.part) == [Part.bearings, :oil_pump]
+}
+
 test "each column of the notebook has what the dials showed as its scene ended, or else nothing" {
   set_time_limit(120s)
   part = each(Part.all)
