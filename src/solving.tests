@@ -107,6 +107,23 @@ test "the notebook's words lead to both faults in the poorest fare, for every pa
   }
 }
 
+test "whichever checks are bought, the notebook's words never rule out the true pair" {
+  part = each(Part.all)
+  for hidden in faults.all_pairs().filter(pair => pair.part == part) {
+    // A finding can only rule pairs out, so it's enough to try all of them together.
+    var player = Player.new(Ride.new(hidden, 30, :malecon))
+    player.skip(15)
+    for check in Check.all {
+      player.press(player.key_beside(check.title))
+      player.skip(5)
+    }
+
+    player.press("n")
+    expect read_findings(player.screen).size == scenes.all_scenes().size
+    expect narrow(Reader.new(player.screen), player.screen, faults.all_pairs()) == [hidden]
+  }
+}
+
 test "stopping the engine doesn't make worn bearings and a low charge gauge pass for a dynamo" {
   hidden = Faults { part: :bearings, bad_gauge: BadGauge { gauge: :charge, lie: :low } }
   var player = Player.new(Ride.new(hidden, 30, :malecon))
