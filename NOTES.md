@@ -27,7 +27,7 @@
 - A key that's pasted, or pressed with Alt, does nothing. A terminal can't tell Alt from an Esc that
   comes within 50 ms before a key, so those two presses do nothing either.
 - A needle stops at the end of its dial, so an oil gauge that reads low shows 0 with the engine off.
-- The notebook says by how much "hot" and "cold" can be out, and that a needle stops, since rule 5
-  needs both.
+- The notebook says by how much "hot" and "cold" can be out, that a needle stops, and what a stopped
+  engine shows. Without those, its signs would leave a guess or rule out the true pair.
 - Each fare draws its pair afresh from all 96, and has less money than the last whether or not that
   one was solved. Nothing is saved between runs.

@@ -47,10 +47,12 @@ table check_sign(part: Part) -> Str {
 }
 
 // Without the amounts, a cold engine and a low thermometer would pass, in every check, for a colder
-// engine and a low oil gauge.
-const heat_hints: [Str; 2] = [
+// engine and a low oil gauge. Without the last line, a stopped engine would seem to break the
+// signs.
+const part_hints: [Str; 3] = [
   "Hot is +12 to +21 °C, and cold is -9 to -18 °C.",
   "Real heat thins the oil, by 2 psi for 3 °C. A lie moves just one needle.",
+  "With the engine off, it stays hot or cold, but no part moves oil or charge.",
 ]
 
 fn lie_sign(lie: Lie) -> Text {
@@ -68,7 +70,6 @@ pub fn show(edit state: Game) {
     style: style.strong,
   )
   findings(state.ride)
-  ui.label("")
   part_list(state.hunch.part)
   ui.row(() => {
     ui.column(width: :fixed(33), () => gauge_list(state.hunch.gauge))
@@ -124,7 +125,7 @@ fn part_list(marked: Part?) {
     choice(part_key(part), text, marked == part)
   }
 
-  for hint in heat_hints { ui.label("   {hint}", style: style.faint) }
+  for hint in part_hints { ui.label("   {hint}", style: style.faint) }
 }
 
 fn gauge_list(marked: Gauge?) {

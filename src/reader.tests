@@ -102,6 +102,7 @@ pub type Reader {
   // Real heat thins the oil by this many psi, for this many degrees.
   thinning: (Int, Int),
   knows_that_needles_stop: Bool,
+  knows_a_stopped_engine: Bool,
 }
 
 pub fn Reader.new(screen: Str) -> Reader {
@@ -124,6 +125,8 @@ pub fn Reader.new(screen: Str) -> Reader {
   [psi, degrees] = numbers_in(hint) else panic("no rate in {hint}")
   expect hint == " {psi} psi for {degrees} °C. A lie moves just one needle."
   knows_that_needles_stop = screen.contains("A needle stops at the end of its dial.")
+  knows_a_stopped_engine =
+    screen.contains("With the engine off, it stays hot or cold, but no part moves oil or charge.")
   Reader {
     parts,
     lies,
@@ -131,6 +134,7 @@ pub fn Reader.new(screen: Str) -> Reader {
     cold: (coldest, cool),
     thinning: (psi, degrees),
     knows_that_needles_stop,
+    knows_a_stopped_engine,
   }
 }
 
@@ -162,6 +166,10 @@ pub fn Reader.may_cause(self, part: Part, scene: Scene, gap: Readings) -> Bool {
 
   (least, most) = if gap.temperature > 0 { @hot } else { @cold }
   if gap.temperature != 0 and not (least <= gap.temperature <= most) { return false }
+
+  if @knows_a_stopped_engine and scene == :check(:engine_off) {
+    return gap.oil == 0 and gap.charge == 0
+  }
 
   thinned = -gap.temperature * @thinning.0 / @thinning.1
   if not effects.has(:heats) and thinned.sign() != sign.oil_by_heat { return false }
