@@ -143,7 +143,11 @@ pub fn Ride.tick(edit self) {
     @fuel == old @fuel and @street == old @street
   }
 
-  claim if ends_street and old @fuel == 0 { @outcome == :stranded }
+  claim if ends_street and old @fuel == 0 {
+    @outcome == :stranded
+  } else {
+    @outcome == old @outcome
+  }
 
   // A street or a check runs for its whole length and no longer, and then its finding is noted.
   claim if ends_scene {
