@@ -82,6 +82,8 @@ fn Ride.as_seen(self, sample: EngineSample) -> Sample {
 }
 
 pub fn Ride.now(self) -> Sample {
+  // The dials tell the same lie as the charts, in the middle of a scene too.
+  claim result.needles == @faults.bad_gauge.show(@latest.actual)
   claim result.needles.is_within_dials() and result.reference.is_within_dials()
   claim never panics
 
@@ -164,6 +166,12 @@ pub fn Ride.tick(edit self) {
   // The needles end every scene on the faults' pattern, whatever came before it.
   claim if ends_scene { @now().needles == @faults.pattern((old self).scene()) }
   claim if ends_scene { @latest.healthy == engine.healthy((old self).scene()) }
+
+  // That scene is the street that's named, or the check that was paid for, whatever `scene` says.
+  claim if ends_street { @now().needles == @faults.pattern(:road((old @street).road)) }
+  claim if ends_scene and old @check is some(paid_for) {
+    @now().needles == @faults.pattern(:check(paid_for))
+  }
 
   // Driving ends a ride only when the money is gone, and never wins it.
   claim @outcome == old @outcome
