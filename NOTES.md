@@ -5,6 +5,11 @@
   out. Here each stretch of road costs one peso, so a fare ends even if the player does nothing.
 - **What is it to name the gauge's fault?** Here the player says both which gauge lies and how.
 - **Is there a second guess?** Here there's none, or trying pairs would beat watching the needles.
+- **Has the money run out at $0?** Here the street that's been paid for is driven to its end, so a
+  player can still win with $0 on the screen. The alternative is to end the fare at once.
+- **Should the notebook say that the fare is over?** Here it only stops taking marks, so a player who
+  opens it a moment too late learns why on closing it.
+- **Should `q` ask first?** Here it ends the shift at once, and it's next to the notebook's 1 and 2.
 
 ## Rules that must always hold
 1. No two pairs of faults look the same: some check always sets them visibly apart.
@@ -22,7 +27,7 @@
 - A check can be repeated, at its full price, but can't be asked for while another is running.
 - The notebook records a road or a check only when it has run to its end.
 - No fuel is burned in the notebook, on the help page, in a pause or in a window that's too small.
-  Asking for a check ends a pause.
+  A check that starts ends a pause, and one that's refused doesn't.
 - A diagnosis can be given during a check, whose price isn't returned.
 - A key that's pasted, or pressed with Alt, does nothing. A terminal can't tell Alt from an Esc that
   comes within 50 ms before a key, so those two presses do nothing either.

@@ -79,8 +79,9 @@ a tip. After each fare, the dotted traces change to show what the engine really 
   so do their dotted lines, findings, money, streets and the checks on offer, whatever their faults.
 
 The proofs stop at the rules, in src/game.stet and src/ride.stet and what they call. None is about a
-key or the screen. Starting, driving, checking and diagnosing a `Ride` are proved never to panic. The
-other proofs are about calls that return.
+key or the screen. "No giveaways" covers just the things that it lists, so a new way to ask a `Ride`
+about its faults would need a claim of its own. Starting, driving, checking and diagnosing a `Ride`
+are proved never to panic. The other proofs are about calls that return.
 
 The compiler also holds the code to the limits in package.stet, which say which module may start,
 drive, check or diagnose a ride, and that only the verdict may ask for its answer.
@@ -88,15 +89,17 @@ drive, check or diagnose a ride, and that only the verdict may ask for its answe
 ## What's only tested
 
 - **The keys.** All 96 pairs are won by the keys that the notebook prints. For eight of them, every
-  diagnosis with one wrong mark is tried, and loses.
+  diagnosis with one wrong mark is tried, and loses. A key that's pasted or held with Alt does nothing.
 - **The prices on the screen.** Each check is offered and charged as shown, at every amount up to $30.
 - **That the screen adds no giveaway.** All 96 taxis look the same but for their readings, and wholly
-  so if their needles agree. That's tried on each page, each kind of road and each check.
+  so if their needles agree. That's tried on each page, each kind of road and each check, but only
+  near the end of a fare's money.
 - **The deal.** Any pair can turn up in any fare, and on any first street.
 - **The instruments.** In all 96 taxis, each dial and chart is read back dot by dot and compared with
   its own gauge, and the notebook's findings are compared with the dials.
 - **How each part and each lie moves the needles, and that the notebook's signs say so.**
-  src/reader.tests says what each phrase means, and those meanings were written by hand.
+  src/reader.tests says what each phrase means, and those meanings were written by hand. It takes a
+  check that the notebook doesn't mention for a part to be like the road.
 - **That the poorest fare is enough.** A player who has only the screen solves all 96 pairs on $12,
   from every street, without guessing. That player reads numbers exactly and makes no slips.
 - The clock, the pauses, small windows and the terminal. The scenery is barely tested.
