@@ -1,15 +1,9 @@
 # Notes
 
 ## Open questions
-- **Does plain driving burn fuel?** The spec only prices the checks, but it also has the money run
-  out. Here each stretch of road costs one peso, so a fare ends even if the player does nothing.
-- **What is it to name the gauge's fault?** Here the player says both which gauge lies and how.
-- **Is there a second guess?** Here there's none, or trying pairs would beat watching the needles.
-- **Has the money run out at $0?** Here the street that's been paid for is driven to its end, so a
-  player can still win with $0 on the screen. The alternative is to end the fare at once.
-- **Should the notebook say that the fare is over?** Here it only stops taking marks, so a player who
-  opens it a moment too late learns why on closing it.
-- **Should `q` ask first?** Here it ends the shift at once, and it's next to the notebook's 1 and 2.
+- **Should Ctrl-Z work while the game asks "End the shift?"** Every other key is to do nothing there.
+  Here Ctrl-Z still suspends and Ctrl-L still redraws, since they belong to the terminal, as Ctrl-C
+  does. Neither answers the question or changes the game.
 
 ## Rules that must always hold
 1. No two pairs of faults look the same: some check always sets them visibly apart.
@@ -18,6 +12,9 @@
 4. I win if I name both faults before the fuel runs out, and in no other way.
 5. Every fare has enough money to find both faults without guessing, from what's on the screen.
 6. Until the fare is over, the screen tells me nothing about the faults but what the needles show.
+7. During a shift, no key but Ctrl-C ends the program without asking.
+8. If I ask to quit and then go back, nothing has changed, whatever else I pressed and however long
+   I took.
 
 ## Other rules
 - The first street of a fare is free, and each later one is paid for as the taxi turns into it. So
@@ -29,6 +26,13 @@
 - No fuel is burned in the notebook, on the help page, in a pause or in a window that's too small.
   A check that starts ends a pause, and one that's refused doesn't.
 - A diagnosis can be given during a check, whose price isn't returned.
+- Once a fare is over, the notebook takes no marks. In place of the line that asks for them, or that
+  reads them back, it says how the fare ended and that `n` shows the verdict.
+- `q` asks "End the shift?" in place of any page, and the taxi waits. `y` ends the program with status
+  0, `n` or Esc goes back, and the game ignores every other key. A window that's too small shows as
+  much of the question as fits, and the same keys answer. Ctrl-C and signals never ask.
+- `q` ends the program at once, in a window of any size, until the opening help page is first left,
+  and between the fifth fare's verdict and a new shift.
 - A key that's pasted, or pressed with Alt, does nothing. A terminal can't tell Alt from an Esc that
   comes within 50 ms before a key, so those two presses do nothing either.
 - A needle stops at the end of its dial, so an oil gauge that reads low shows 0 with the engine off.
