@@ -6,7 +6,7 @@ import ./engine { Part }
 import ./game { Game }
 import ./gauges { Gauge, Lie }
 import ./instruments
-import ./ride { Ride }
+import ./ride { Outcome, Ride }
 import ./scenes
 import ./style
 
@@ -64,6 +64,12 @@ fn lie_sign(lie: Lie) -> Text {
   }
 }
 
+table ending(outcome: Outcome) -> Str {
+  :stranded    => "Out of fuel"
+  :solved      => "Solved"
+  :mistaken(_) => "Wrong diagnosis"
+}
+
 pub fn show(edit state: Game) {
   ui.label(
     " Notebook: each needle's resting place, and its gap from a healthy taxi's",
@@ -77,7 +83,11 @@ pub fn show(edit state: Game) {
   })
 
   ui.spacer()
-  if state.ride.outcome is none { take_diagnosis(edit state) }
+  if state.ride.outcome is some(outcome) {
+    ui.label(" {ending(outcome)}: this fare is over. Press n for the verdict.", style: style.key)
+  } else {
+    take_diagnosis(edit state)
+  }
 }
 
 fn findings(ride: Ride) {

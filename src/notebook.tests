@@ -116,3 +116,51 @@ test "a gap in the findings is dim only if it's 0" {
   expect screen[2].any(run => run.text.contains("+27") and not run.style.dim)
   expect screen[4].any(run => run.text.contains(" 0") and run.style.dim)
 }
+
+// The line above the keys, which asks for marks while the fare is going.
+fn Player.prompt(self) -> Str { @screen.lines()[22].trim() }
+
+test "a notebook that's opened after the fuel ran out says so, and takes no marks" {
+  var player = Player.with_seed(9)
+  player.press("\r")
+  for _ in 0..5 {
+    player.press("r")
+    player.wait(5)
+  }
+
+  player.wait(5)
+  expect player.screen.contains("Out of fuel")
+  player.press("n")
+  expect player.prompt() == "Out of fuel: this fare is over. Press n for the verdict."
+  opened = player.styled_screen()
+  for key in ["1", "t", "u", "\r"] {
+    player.press(key)
+    expect player.styled_screen() == opened
+  }
+
+  player.press("n")
+  expect player.screen.contains("The passenger walks")
+  expect player.screen.contains("Solved 0  Tips $0")
+}
+
+test "the notebook says whether a diagnosis was right, and asks for marks again in the next fare" {
+  var player = Player.with_seed(9)
+  player.press("\rn1tu\rn")
+  expect player.prompt() == "Solved: this fare is over. Press n for the verdict."
+  player.press("nfn")
+  expect player.prompt() == "Mark a part, a gauge and its lie by their keys."
+  player.press("1tu\rn")
+  expect player.prompt() == "Wrong diagnosis: this fare is over. Press n for the verdict."
+}
+
+test "after a diagnosis the rest of the notebook stays, and its marks can't be changed" {
+  var player = Player.with_seed(9)
+  player.press("\r")
+  player.skip(15)
+  player.press(each("n1tu", "n2tu"))
+  earlier = player.styled_screen()
+  player.press("\rn5od\r")
+  expect player.styled_screen()[..22] == earlier[..22]
+  expect player.prompt().contains("this fare is over") and not player.screen.contains("…")
+  expect player.screen.lines()[23].trim() == "n back to the gauges  q quit"
+}

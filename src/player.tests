@@ -9,8 +9,14 @@ import ./view
 // A game on a screen of 80 by 24, with no terminal.
 pub data Player { state: Game, session: ui.Session, screen: Text = "" }
 
+pub fn Player.of(take state: Game) -> Player { Player { state, session: ui.Session.new((80, 24)) } }
+
+// Starts as `--seed` does, on the help page.
+pub fn Player.with_seed(seed: u64) -> Player { Player.of(Game.new(seed)) }
+
+// Starts on the dashboard, with `ride` as the first fare.
 pub fn Player.new(take ride: Ride) -> Player {
-  var player = Player { state: Game.new(1), session: ui.Session.new((80, 24)) }
+  var player = Player.with_seed(1)
   player.state.ride = ride
   player.press("\r")
   player
