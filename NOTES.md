@@ -1,9 +1,8 @@
 # Notes
 
 ## Open questions
-- **Should Ctrl-Z work while the game asks "End the shift?"** Every other key is to do nothing there.
-  Here Ctrl-Z still suspends and Ctrl-L still redraws, since they belong to the terminal, as Ctrl-C
-  does. Neither answers the question or changes the game.
+- **Should Ctrl-Z suspend while the game asks "End the shift?"** Here it counts as one of the other
+  keys, and does nothing until the question is answered. It could count as a signal instead.
 
 ## Rules that must always hold
 1. No two pairs of faults look the same: some check always sets them visibly apart.

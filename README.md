@@ -54,7 +54,8 @@ sure.
 | `t` `o` `c`, and `u` `d` `s` `b` | In the notebook, marks the gauge, and how it lies |
 | Enter | In the notebook, gives your diagnosis. You get one try |
 | `f` | After the verdict, takes the next fare |
-| `p` `?` `q` | Pause, help and quit |
+| `p` `?` | Pause and help |
+| `q` | Quits. During a shift it asks first: `y` ends it, and `n` or Esc goes back |
 
 A shift is five fares, whose money falls from $30 to $12. When you're right, you keep what's left as
 a tip. After each fare, the dotted traces change to show what the engine really did.

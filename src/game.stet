@@ -6,7 +6,8 @@ import ./gauges { BadGauge, Gauge, Lie }
 import ./ride { Ride }
 import ./scenes { Street }
 
-pub type Page = help | dashboard | notebook
+// `welcome` is the help page as it opens the program, before the first shift has begun.
+pub type Page = welcome | help | dashboard | notebook
 
 // The fares of a shift, in order. Each has less fuel money than the last, in pesos.
 pub table Fare | passenger: Str       | fuel: Size {
@@ -33,8 +34,9 @@ pub type Game {
   pub readonly fare: Fare = :tourists,
   pub ride: Ride,
   pub hunch: Hunch = Hunch {},
-  pub page: Page = :help,
+  pub page: Page = :welcome,
   pub is_paused: Bool = false,
+  pub is_asking_to_quit: Bool = false,
 }
 
 fn draw_ride(edit rng: random.Rng, fare: Fare) -> Ride {
@@ -100,6 +102,9 @@ pub fn Game.score(self) -> Score {
 fn Fare.next(self) -> Fare? { Fare.all.get(Int(self) + 1) }
 
 pub fn Game.is_shift_over(self) -> Bool { @ride.outcome is not none and @fare.next() is none }
+
+// Whether quitting now would throw a shift away.
+pub fn Game.is_in_shift(self) -> Bool { @page is not :welcome and not @is_shift_over() }
 
 // Once a ride is over, moves on to the next fare, or after the last one, to a new shift.
 pub fn Game.take_next_fare(edit self) {

@@ -8,6 +8,13 @@ pub fn hidden_faults(state: Game) -> Faults {
   spare.answer() else panic("a diagnosis ends the ride")
 }
 
+// An Rng has no `==`, so this compares the next number that each would give.
+pub fn are_same(take a: Game, take b: Game) -> Bool {
+  a.rng.float() == b.rng.float()
+    and (a.earlier_score, a.fare, a.ride, a.hunch) == (b.earlier_score, b.fare, b.ride, b.hunch)
+    and (a.page, a.is_paused, a.is_asking_to_quit) == (b.page, b.is_paused, b.is_asking_to_quit)
+}
+
 fn Game.win(edit self) { @ride.diagnose(hidden_faults(self)) }
 
 test "a shift is five fares, and the money left in the solved ones is the tips" {

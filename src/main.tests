@@ -11,11 +11,11 @@ with Env = FakeEnv.new(),
   Stdout, Console = FakeStdout.new(),
   Terminal = FakeTerminal.new()
 
-test "q quits, and the terminal is put back" {
+test "q and y quit, and the terminal is put back" {
   // If the q were lost, the program would rightly keep running.
   run_as_written()
   Stdin.after(1s, "\r")
-  Stdin.after(2s, "q")
+  Stdin.after(2s, "qy")
   expect main() == 0 and Terminal.mode is :normal
   expect Stdout.out.contains("Fuel")
 }
@@ -23,7 +23,7 @@ test "q quits, and the terminal is put back" {
 test "a seed deals a known taxi, which can be diagnosed" {
   run_as_written()
   Env.arguments = ["--seed", "9"]
-  for (time, keys) in [(1s, "\r"), (2s, "h"), (9s, "n1tu\r"), (10s, "q")] {
+  for (time, keys) in [(1s, "\r"), (2s, "h"), (9s, "n1tu\r"), (10s, "qy")] {
     Stdin.after(time, keys)
   }
 
@@ -32,12 +32,19 @@ test "a seed deals a known taxi, which can be diagnosed" {
 
 test "Ctrl-C isn't a success" {
   run_as_written()
-  Stdin.after(1s, "\x03")
+  Stdin.after(1s, each("", "\r", "\r?q") + "\x03")
   expect main() == 130
+}
+
+test "q alone quits from the help page that opens the program" {
+  run_as_written()
+  Stdin.after(1s, "q")
+  expect main() == 0 and not Stdout.out.contains("End the shift?")
 }
 
 test "the terminal is put back after SIGTERM" {
   run_as_written()  // If the signal were lost, the program would rightly keep running.
+  for key in each("", "\r", "\rq").chars { Stdin.after(500ms, "{key}") }
   Signals.after(1s, :term)
   _ = main()
   expect Terminal.mode is :normal and Signals.exit_signal == :term
@@ -54,7 +61,7 @@ test "without a seed, runs deal different taxis" {
   for _ in 0..5 {
     Stdout.out.clear()
     Stdin.after(1s, "\rn1tu\r")
-    Stdin.after(2s, "q")
+    Stdin.after(2s, "qy")
     expect main() == 0 and Stdout.out.contains("That gauge was borrowed")
     outputs.add(Stdout.out.utf8_lossy())
   }
@@ -67,8 +74,8 @@ fn screen_after(presses: [Str]) -> Text {
   Env.arguments = ["--seed", "9"]
   Stdout.out.clear()
   for at, keys in presses { Stdin.after(1s * (at + 1), keys) }
-  Stdin.after(1s * (presses.size + 1) + 100ms, "q")
-  expect main() == 0
+  Stdin.after(1s * (presses.size + 1) + 100ms, "\x03")  // A q would put its question there.
+  expect main() == 130
 
   (drawn, _) = Stdout.out.cut_bytes("\x1b[?1049l")  // This puts the shell's screen back.
   var emulator = tui.Pane.new(80, 24, 0)
@@ -83,9 +90,9 @@ test "Alt-h on the help page doesn't buy the heater" {
 
 test "on every page, a key that's pasted or pressed with Alt does nothing" {
   run_as_written()
-  to_page = each("", "\r", "\rn5ou", "\rn5ou\r")
+  to_page = each("", "\r", "\rn5ou", "\rn5ou\r", "\rq")
   expected = screen_after([to_page, ""])
-  for key in "lhiernpfq?12345678tocudsb\r".chars {
+  for key in "lhiernpfqy?12345678tocudsb\r".chars {
     (with_alt, pasted) = ("\x1b{key}", "\x1b[200~{key}\x1b[201~")
     expect screen_after([to_page, with_alt]) == expected
     expect screen_after([to_page, pasted]) == expected

@@ -11,7 +11,7 @@ fn shows_readings(player: Player, row: Int) -> Bool {
   match player.state.page {
     :dashboard => 6 <= row <= 20
     :notebook => 2 <= row <= 4
-    :help => false
+    :welcome | :help => false
   }
 }
 

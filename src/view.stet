@@ -4,12 +4,38 @@ import ./dashboard
 import ./game { Game }
 import ./help
 import ./notebook
+import ./style
 
 const tick_time = 250ms
 const min_columns = 80
 const min_rows = 24
+const quit_question = "End the shift?"
 
 pub fn show(edit state: Game) {
+  if state.is_asking_to_quit { ask_to_quit(edit state) } else { play(edit state) }
+}
+
+// This takes the page's place, so the taxi waits and no other key is heard.
+fn ask_to_quit(edit state: Game) {
+  if ui.is_pressed(:char('y'), help: "end it") { ui.quit() }
+  if ui.is_pressed(:char('n'), help: "go back") or ui.is_pressed(:escape) {
+    state.is_asking_to_quit = false
+  }
+
+  _ = ui.is_pressed(:char('z'), mods: :ctrl)  // If nothing took this key, it would suspend.
+
+  ui.with_size((columns, rows) => {
+    ui.text(quit_question, style: style.key)
+
+    // In a tiny window, the list of keys would crowd the question out.
+    if columns >= quit_question.size and rows > 1 {
+      ui.spacer()
+      ui.key_help()
+    }
+  })
+}
+
+fn play(edit state: Game) {
   ui.with_size((columns, rows) => {
     // The game waits, since a price or a gauge could be cut off.
     if columns < min_columns or rows < min_rows {
@@ -18,7 +44,10 @@ pub fn show(edit state: Game) {
       show_page(edit state)
     }
 
-    if ui.is_pressed(:char('q'), help: "quit") { ui.quit() }
+    if ui.is_pressed(:char('q'), help: "quit") {
+      if state.is_in_shift() { state.is_asking_to_quit = true } else { ui.quit() }
+    }
+
     ui.key_help()
   })
 }
@@ -27,7 +56,7 @@ fn show_page(edit state: Game) {
   if state.is_driving() and ui.every("tick", tick_time) { state.ride.tick() }
 
   match state.page {
-    :help => {
+    :welcome | :help => {
       help.show()
       if ui.is_pressed(:enter, help: "ride") or ui.is_pressed(:escape) { state.page = :dashboard }
     }

@@ -128,7 +128,7 @@ test "in a window that's too small, no fuel is burned or spent" {
   player.press("r")
   player.wait(20)
   expect player.screen.contains("80 by 24") and player.state.ride.fuel == 30
-  player.press("q")
+  player.press("qy")
   expect player.session.has_quit()
 }
 

@@ -39,6 +39,8 @@ fn main() {
   terminal.add("1tu\r".bytes)
   wait_for(terminal, edit screen, "That gauge was borrowed")
   terminal.add("q".bytes)
+  wait_for(terminal, edit screen, "End the shift?")
+  terminal.add("y".bytes)
 
   // Read to the end, since it can't end while the terminal's buffer is full.
   while tasks.limit_waits(10s, () => terminal.next()) is not none {}
