@@ -1,16 +1,20 @@
 // Until the fare is over, the screen tells nothing about the faults but what the needles show.
 import extra/tui { Run }
-import ./faults
+import ./engine { Part }
+import ./faults { Faults }
+import ./game { Fare, Game }
 import ./gauges { Readings }
 import ./player { Player }
 import ./ride { Ride }
 import ./scenes { Street }
 
-// The rows that show readings: the dials and traces, and the notebook's findings.
+// The rows that show readings: the dials and traces, and the notebook's findings once there are
+// any.
 fn shows_readings(player: Player, row: Int) -> Bool {
   match player.state.page {
     :dashboard => 6 <= row <= 20
     :notebook => 2 <= row <= 4
+      and scenes.all_scenes().any(scene => player.state.ride.finding(scene) is not none)
     :welcome | :help => false
   }
 }
@@ -51,4 +55,67 @@ test "all 96 taxis look the same but for their readings, and wholly so if their 
     expect players[0].state.ride.outcome is none
     expect 1 < compare_screens(edit players) < 96
   }
+}
+
+// A game for each of the 96 pairs, at the start of `fare` on `street`, with no fare solved. They
+// come from seeds, so they have whatever the deal may have learned about their faults.
+fn deal_every_pair(fare: Fare, street: Street) -> List<Game> {
+  pairs = faults.all_pairs()
+  var dealt = Map<Faults, Game>(), seed: u64 = 0
+  while dealt.size < 96 {
+    var state = Game.new(seed)
+    state.page = :dashboard
+    while state.fare != fare {
+      state.ride.diagnose(if game.hidden_faults(state) == pairs[0] { pairs[1] } else { pairs[0] })
+      state.take_next_fare()
+    }
+
+    if state.ride.street == street { dealt[game.hidden_faults(state)] = state }
+    seed += 1
+  }
+
+  dealt.values()
+}
+
+test "no page gives a fault away, in any fare and at any amount of money" {
+  set_time_limit(120s)
+  fare = each(Fare.all)
+  keys = each("", "p", "l", "h", "i", "e", "r", "n", "n5ou", "?", "q")
+  var games = deal_every_pair(fare, Street.all[Int(fare)])
+  for fuel in reverse 0..fare.fuel + 1 {
+    expect games.all(state => state.ride.fuel == fuel and state.ride.outcome is none)
+    var players = games.map(state => Player.of(state))
+    for edit player in players { player.session.send_keys(keys) }
+    expect 1 < compare_screens(edit players) < 96
+
+    for edit state in games {
+      for _ in 0..scenes.ticks_per_scene { state.ride.tick() }
+    }
+  }
+}
+
+test "at $15, the driver says no more of a clogged radiator than of a tired oil pump" {
+  (seed, part) = each((9, Part.radiator), (1, Part.oil_pump))
+  var player = Player.with_seed(u64(seed))
+  expect game.hidden_faults(player.state).part == part
+  for keys in ["\rr", "r", "h"] {
+    player.press(keys)
+    player.wait(5)
+  }
+
+  expect player.number_after("Fuel $") == 15
+  expect player.screen.lines()[21]
+    == " Dotted: a healthy taxi. In brackets: how far each needle is from it."
+}
+
+fn third_notebook(seed: u64, part: Part) -> List<List<Run>> {
+  var player = Player.with_seed(seed)
+  player.press("\r" + "n1tu\rf".repeat(2) + "n")
+  expect player.state.fare == :trumpeter and game.hidden_faults(player.state).part == part
+  expect player.screen.contains("Mark a part")
+  player.styled_screen()
+}
+
+test "the trumpeter's empty notebook is the same for a clogged radiator and a slack fan belt" {
+  expect third_notebook(11, :radiator) == third_notebook(9, :fan_belt)
 }
