@@ -12,3 +12,7 @@ limits src/main.stet
 
   // A page that asked for the answer could learn it early, by playing a copy of the ride to its end.
   only src/verdict may use src/ride.Ride.answer
+
+  // Only a ride knows its faults. Apart from the four changes above, other modules may ask it just
+  // what `only_the_needles_tell` proves to give nothing away, so add a function there first.
+  only src/ride may use src/ride.stet except src/ride.Ride.new, src/ride.Ride.diagnose, src/ride.Ride.request, src/ride.Ride.tick, src/ride.Ride.now, src/ride.Ride.samples, src/ride.Ride.finding, src/ride.Ride.scene, src/ride.Ride.refusal, src/ride.Ride.answer

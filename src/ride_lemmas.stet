@@ -52,7 +52,7 @@ pub proof fn faults_never_change_the_route(a: Ride, b: Ride, check: Check?) {
 }
 
 // If their needles have agreed too, then until the end so does all that the screen can ask a ride.
-// A new pub function that reads the faults or the engine needs a line here.
+// A new pub function needs a line here, and then a place in package.stet, which refuses any other.
 pub proof fn only_the_needles_tell(a: Ride, b: Ride, scene: Scene, check: Check) {
   require are_in_step(a, b) and a.outcome is none
   require a.now().needles == b.now().needles
