@@ -104,7 +104,16 @@ fn Fare.next(self) -> Fare? { Fare.all.get(Int(self) + 1) }
 pub fn Game.is_shift_over(self) -> Bool { @ride.outcome is not none and @fare.next() is none }
 
 // Whether quitting now would throw a shift away.
-pub fn Game.is_in_shift(self) -> Bool { @page is not :welcome and not @is_shift_over() }
+pub fn Game.is_in_shift(self) -> Bool {
+  // There's nothing to lose just on the opening page, and after the fifth fare's verdict.
+  claim result == not (@page == :welcome or (Int(@fare) == 4 and @ride.outcome is not none))
+
+  @page is not :welcome and not @is_shift_over()
+}
+
+pub spec fn Game.differs_only_in_asking(self, other: Game) -> Bool {
+  identical(self, Game { ..other, is_asking_to_quit: @is_asking_to_quit })
+}
 
 // Once a ride is over, moves on to the next fare, or after the last one, to a new shift.
 pub fn Game.take_next_fare(edit self) {

@@ -12,6 +12,9 @@ const min_rows = 24
 const quit_question = "End the shift?"
 
 pub fn show(edit state: Game) {
+  // While it asks, no key and no tick changes anything but whether it's still asking.
+  claim if old state.is_asking_to_quit { state.differs_only_in_asking(old state) }
+
   if state.is_asking_to_quit { ask_to_quit(edit state) } else { play(edit state) }
 }
 
