@@ -78,23 +78,39 @@ a tip. After each fare, the dotted traces change to show what the engine really 
 - **No giveaways.** Take two taxis that start on the same street with the same money, and are asked
   for the same checks at the same ticks. As long as their needles have agreed and the ride is going,
   so do their dotted lines, findings, money, streets and the checks on offer, whatever their faults.
+- **Going back.** While the game asks "End the shift?", no key and no wait changes anything in it but
+  whether it's still asking. A shift counts as under way except on the opening help page and after
+  the fifth verdict. That `q` asks then, and changes nothing itself, is only tested.
 
-The proofs stop at the rules, in src/game.stet and src/ride.stet and what they call. None is about a
-key or the screen. "No giveaways" covers just the things that it lists, so a new way to ask a `Ride`
-about its faults would need a claim of its own. Starting, driving, checking and diagnosing a `Ride`
-are proved never to panic. The other proofs are about calls that return.
+Apart from "Going back", the proofs stop at the rules, in src/game.stet and src/ride.stet and what
+they call. None is about which key does what, or about what's drawn. "No giveaways" covers just the
+things that it lists. Starting, driving, checking and diagnosing a `Ride` are proved never to panic.
+The other proofs are about calls that return.
 
 The compiler also holds the code to the limits in package.stet, which say which module may start,
-drive, check or diagnose a ride, and that only the verdict may ask for its answer.
+drive, check or diagnose a ride, and that only the verdict may ask for its answer. Beyond those,
+other modules may call only the functions of src/ride.stet that "No giveaways" covers. So a page that
+uses a new one, such as `is_steaming`, doesn't compile, however seldom it would show. The limits
+don't cover a new public field, or what src/game.stet learns as it deals. Those are left to the tests.
 
 ## What's only tested
 
 - **The keys.** All 96 pairs are won by the keys that the notebook prints. For eight of them, every
   diagnosis with one wrong mark is tried, and loses. A key that's pasted or held with Alt does nothing.
 - **The prices on the screen.** Each check is offered and charged as shown, at every amount up to $30.
-- **That the screen adds no giveaway.** All 96 taxis look the same but for their readings, and wholly
-  so if their needles agree. That's tried on each page, each kind of road and each check, but only
-  near the end of a fare's money.
+- **Quitting.** `q` asks on every page of a shift, and ends the program at once outside one. No ASCII
+  key but Ctrl-C ends a shift unasked, and only `y`, `n` and Esc answer. That's tried with Alt and
+  pasted too. The answers work in windows down to 0 by 0.
+- **A finished fare's notebook** says how the fare ended, and takes no marks.
+- **That the screen adds no giveaway.** All 96 taxis look the same, in words and colors, but for
+  their readings, and wholly so if their needles agree. That's tried in each of the five fares, at
+  every amount from its full money down to $0: on the gauges, in a pause, on asking for each check,
+  in the notebook with no marks and with three, on the help page and at "End the shift?".
+  - Those screens are 80 by 24, at the start of a street, on one route for each fare, with no check
+    bought and no fare solved before. The middle and the end of a check are compared only in the
+    first fare, near the end of its money.
+  - The rows with the dials, charts or findings are compared only between taxis whose needles agree,
+    so a giveaway drawn in those rows could pass these tests.
 - **The deal.** Any pair can turn up in any fare, and on any first street.
 - **The instruments.** In all 96 taxis, each dial and chart is read back dot by dot and compared with
   its own gauge, and the notebook's findings are compared with the dials.
