@@ -38,6 +38,8 @@ fn main() {
   wait_for(terminal, edit screen, "Which part fails?")
   terminal.add("1tu\r".bytes)
   wait_for(terminal, edit screen, "That gauge was borrowed")
+  terminal.add("n".bytes)
+  wait_for(terminal, edit screen, "this fare is over. Press n for the verdict.")
   terminal.add("q".bytes)
   wait_for(terminal, edit screen, "End the shift?")
   terminal.add("y".bytes)
