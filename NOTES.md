@@ -1,19 +1,21 @@
 # Notes
 
 ## Open questions
-- **Should Ctrl-Z suspend while the game asks "End the shift?"** Here it counts as one of the other
-  keys, and does nothing until the question is answered. It could count as a signal instead.
+None.
 
 ## Rules that must always hold
-1. No two pairs of faults look the same: some check always sets them visibly apart.
+1. No two of the 180 pairs look the same: after any street, some check sets them visibly apart.
 2. A bad gauge changes only its own reading, and never the engine.
 3. A check costs exactly the fuel that was shown beforehand, and one that's refused costs nothing.
 4. I win if I name both faults before the fuel runs out, and in no other way.
-5. Every fare has enough money to find both faults without guessing, from what's on the screen.
-6. Until the fare is over, the screen tells me nothing about the faults but what the needles show.
+5. Every fare of either shift has enough money to find both faults without guessing, from what's on
+   the screen.
+6. Until the fare is over, in either shift, the screen tells me nothing about the faults but what
+   the needles have shown.
 7. During a shift, no key but Ctrl-C ends the program without asking.
 8. If I ask to quit and then go back, nothing has changed, whatever else I pressed and however long
    I took.
+9. Looking back changes nothing in the fare, and shows each needle exactly as it was.
 
 ## Other rules
 - The first street of a fare is free, and each later one is paid for as the taxi turns into it. So
@@ -28,8 +30,8 @@
 - Once a fare is over, the notebook takes no marks. In place of the line that asks for them, or that
   reads them back, it says how the fare ended and that `n` shows the verdict.
 - `q` asks "End the shift?" in place of any page, and the taxi waits. `y` ends the program with status
-  0, `n` or Esc goes back, and the game ignores every other key. A window that's too small shows as
-  much of the question as fits, and the same keys answer. Ctrl-C and signals never ask.
+  0, `n` or Esc goes back, and the game ignores every other key, even Ctrl-Z. A window that's too
+  small shows as much of the question as fits, and the same keys answer. Ctrl-C and signals never ask.
 - `q` ends the program at once, in a window of any size, until the opening help page is first left,
   and between the fifth fare's verdict and a new shift.
 - A key that's pasted, or pressed with Alt, does nothing. A terminal can't tell Alt from an Esc that
@@ -37,5 +39,14 @@
 - A needle stops at the end of its dial, so an oil gauge that reads low shows 0 with the engine off.
 - The notebook says by how much "hot" and "cold" can be out, that a needle stops, and what a stopped
   engine shows. Without those, its signs would leave a guess or rule out the true pair.
-- Each fare draws its pair afresh from all 96, and has less money than the last whether or not that
-  one was solved. Nothing is saved between runs.
+- Each fare draws its pair afresh, from the ordinary shift's 96 or the master's 84, and has less money
+  than the last whether or not that one was solved. Nothing is saved between runs.
+- After the fifth fare, `m` works where `f` does: on the verdict, and not in the notebook or the help.
+- A lagging gauge's first reading is the one on its dial as the fare opens, even if a check starts at
+  once. Its second is one of the taxi's, so it doesn't catch up in a pause.
+- The master's notebook has the parts on one page, and the gauges and lies on the other. Both have the
+  findings, take every mark and list the marks so far. It stays at its page until the next fare.
+- The master's notebook takes a diagnosis with no new fault, which loses like any other wrong one.
+- Up and Down move the marker by five seconds of the traces, even across a street that was cut short.
+- The marker stays where it is through the notebook, the help page, "End the shift?", a change of
+  window and a check that's refused. The scenery stays in the present.
