@@ -139,7 +139,7 @@ fn expect_instruments(player: Player, screen_columns: Int) {
 test "in every taxi, each dial and each chart shows its own gauge, during the ride and after it" {
   set_time_limit(120s)
   part = each(0..8)
-  for hidden in faults.all_pairs()[part * 12..part * 12 + 12] {
+  for hidden in faults.ordinary_pairs()[part * 12..part * 12 + 12] {
     var player = Player.new(Ride.new(hidden, 30, :neptuno))
     expect_instruments(player, 80)
 
@@ -161,7 +161,7 @@ test "in every taxi, each dial and each chart shows its own gauge, during the ri
 test "the instruments keep up at every tick, as the charts scroll in a window of any shape" {
   set_time_limit(120s)
   (columns, rows) = each((80, 24), (81, 26), (93, 41))
-  var player = Player.new(Ride.new(faults.all_pairs()[91], 30, :malecon))
+  var player = Player.new(Ride.new(faults.ordinary_pairs()[91], 30, :malecon))
   player.session.resize((columns, rows))
   for tick in 0..160 {
     if tick == 23 { player.press("e") }
@@ -173,7 +173,7 @@ test "the instruments keep up at every tick, as the charts scroll in a window of
 
 test "a gauge's needle and trace have its title's color, and its dotted line is dim" {
   // All three of this taxi's needles are well away from their dotted lines.
-  var player = Player.new(Ride.new(faults.all_pairs()[11], 30, :la_rampa))
+  var player = Player.new(Ride.new(faults.ordinary_pairs()[11], 30, :la_rampa))
   player.skip(4)
   screen = player.styled_screen()
   for gauge in Gauge.all {

@@ -2,7 +2,9 @@ import extra/tui { Style }
 import ./faults
 import ./player { Player }
 
-fn with_fuel(fuel: Size) -> Player { Player.new(Ride.new(faults.all_pairs()[0], fuel, :malecon)) }
+fn with_fuel(fuel: Size) -> Player {
+  Player.new(Ride.new(faults.ordinary_pairs()[0], fuel, :malecon))
+}
 
 // Each check's key, its title and its price, as README.md has them.
 const price_list: [(Str, Str, Int); 5] = [

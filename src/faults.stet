@@ -5,7 +5,7 @@ import ./scenes { Check, Scene }
 
 pub data Faults { part: Part, bad_gauge: BadGauge }
 
-pub fn all_pairs() -> List<Faults> {
+pub fn ordinary_pairs() -> List<Faults> {
   var pairs = List<Faults>()
   for part in Part.all {
     for gauge in Gauge.all {

@@ -1,5 +1,5 @@
 test "every part is offered with every lie of every gauge, once" {
-  expect all_pairs().size == 96 and Set.of(all_pairs()).size == 96
+  expect ordinary_pairs().size == 96 and Set.of(ordinary_pairs()).size == 96
 }
 
 test "a gauge can hide a failing part" {

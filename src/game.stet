@@ -40,7 +40,7 @@ pub type Game {
 }
 
 fn draw_ride(edit rng: random.Rng, fare: Fare) -> Ride {
-  pairs = faults.all_pairs()
+  pairs = faults.ordinary_pairs()
   hidden = pairs[rng.below(pairs.size)]
   Ride.new(hidden, fare.fuel, Street.all[rng.below(Street.all.size)])
 }

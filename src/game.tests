@@ -4,7 +4,7 @@ import ./scenes { Check, Road, Scene }
 // Peeks at the faults, by ending a copy of the ride.
 pub fn hidden_faults(state: Game) -> Faults {
   var spare = copy state.ride
-  spare.diagnose(faults.all_pairs()[0])
+  spare.diagnose(faults.ordinary_pairs()[0])
   spare.answer() else panic("a diagnosis ends the ride")
 }
 
@@ -39,7 +39,8 @@ test "a shift is five fares, and the money left in the solved ones is the tips" 
 test "a wrong diagnosis earns nothing" {
   var game = Game.new(1)
   game.ride.diagnose(
-    faults.all_pairs().first_where(pair => pair != hidden_faults(game)) else panic("there are 96")
+    faults.ordinary_pairs().first_where(pair => pair != hidden_faults(game))
+      else panic("there are 96")
   )
   expect game.score() == Score {}
 }
@@ -58,7 +59,7 @@ fn look_alike(a: Readings, b: Readings) -> Bool {
 }
 
 fn suspects(ride: Ride) -> List<Faults> {
-  faults.all_pairs().filter(pair => scenes.all_scenes().all(scene => {
+  faults.ordinary_pairs().filter(pair => scenes.all_scenes().all(scene => {
     if ride.finding(scene) is some(seen) { look_alike(seen, pair.pattern(scene)) } else { true }
   }))
 }
@@ -70,7 +71,7 @@ fn separates(scene: Scene, pairs: [Faults]) -> Bool {
 test "in the poorest fare, three streets leave a doubt, and one well-chosen check settles it" {
   street = each(Street.all[..Road.all.size])
   poorest = Fare.all.map(fare => fare.fuel).min() else panic("there are fares")
-  for hidden in faults.all_pairs() {
+  for hidden in faults.ordinary_pairs() {
     var ride = Ride.new(hidden, poorest, street)
     for _ in 0..3 * scenes.ticks_per_scene { ride.tick() }
     shortlist = suspects(ride)

@@ -17,7 +17,7 @@ fn in_words(pair: Faults) -> Text {
 }
 
 test "every pair is won by the keys that the notebook prints beside it" {
-  for hidden in faults.all_pairs() {
+  for hidden in faults.ordinary_pairs() {
     var player = open_notebook(hidden)
     player.mark(hidden)
     expect player.screen.contains(" {in_words(hidden)}?")
@@ -29,7 +29,7 @@ test "every pair is won by the keys that the notebook prints beside it" {
 
 // The pairs that are one mark away from `pair`.
 fn near_misses(pair: Faults) -> List<Faults> {
-  faults.all_pairs().filter(other => {
+  faults.ordinary_pairs().filter(other => {
     agreements = [
       other.part == pair.part,
       other.bad_gauge.gauge == pair.bad_gauge.gauge,
@@ -42,7 +42,7 @@ fn near_misses(pair: Faults) -> List<Faults> {
 
 test "one wrong mark loses, even if it replaced the right one, and the verdict says which it was" {
   // These eight pairs have every part, every gauge and every lie.
-  hidden = faults.all_pairs()[each(0..8) * 13]
+  hidden = faults.ordinary_pairs()[each(0..8) * 13]
   for named in near_misses(hidden) {
     var player = open_notebook(hidden)
     player.mark(hidden)
@@ -55,7 +55,7 @@ test "one wrong mark loses, even if it replaced the right one, and the verdict s
 }
 
 test "the notebook points to the three marks, and to nothing else" {
-  var player = open_notebook(faults.all_pairs()[0])
+  var player = open_notebook(faults.ordinary_pairs()[0])
   expect not player.screen.contains("▸")
   player.press("6os")
   expect player.screen.count("▸") == 3
@@ -63,12 +63,12 @@ test "the notebook points to the three marks, and to nothing else" {
 }
 
 test "marks that are short of a part, a gauge or a lie don't use up the one try" {
-  var player = open_notebook(faults.all_pairs()[0])
+  var player = open_notebook(faults.ordinary_pairs()[0])
   player.press(each("", "1", "t", "u", "1t", "1u", "tu") + "\r")
   expect player.state.ride.outcome is none and player.screen.contains("Mark a part")
 }
 
-fn read_notebook() -> Reader { Reader.new(open_notebook(faults.all_pairs()[0]).screen) }
+fn read_notebook() -> Reader { Reader.new(open_notebook(faults.ordinary_pairs()[0]).screen) }
 
 fn true_gap(part: Part, scene: Scene) -> Readings {
   (actual, usual) = (engine.settled(part, scene), engine.healthy(scene))
@@ -109,7 +109,7 @@ test "each lie's sign is true of each gauge, from one end of its dial to the oth
 }
 
 test "a gap in the findings is dim only if it's 0" {
-  var player = Player.new(Ride.new(faults.all_pairs()[0], 30, :malecon))
+  var player = Player.new(Ride.new(faults.ordinary_pairs()[0], 30, :malecon))
   player.skip(5)
   player.press("n")
   screen = player.styled_screen()

@@ -12,7 +12,7 @@ fn view_ahead(state: Ride) -> List<Text> {
 }
 
 test "the street goes by while the taxi drives, and stands still while it idles" {
-  var state = Ride.new(faults.all_pairs()[0], 30, :neptuno)
+  var state = Ride.new(faults.ordinary_pairs()[0], 30, :neptuno)
   start = view_ahead(state)
   state.tick()
   moved = view_ahead(state)

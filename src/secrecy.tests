@@ -44,7 +44,7 @@ test "all 96 taxis look the same but for their readings, and wholly so if their 
   check_key = each("l", "h", "i", "e", "r")
 
   // The money is nearly gone by the end, so that the driver's warning is compared too.
-  var players = faults.all_pairs().map(pair => Player.new(Ride.new(pair, 7, street)))
+  var players = faults.ordinary_pairs().map(pair => Player.new(Ride.new(pair, 7, street)))
   steps = [("", 0), ("", 5), (check_key, 1), ("p", 0), ("p", 4), ("n5ou", 0), ("n?", 0), ("\r", 1)]
   for (keys, seconds) in steps {
     for edit player in players {
@@ -60,7 +60,7 @@ test "all 96 taxis look the same but for their readings, and wholly so if their 
 // A game for each of the 96 pairs, at the start of `fare` on `street`, with no fare solved. They
 // come from seeds, so they have whatever the deal may have learned about their faults.
 fn deal_every_pair(fare: Fare, street: Street) -> List<Game> {
-  pairs = faults.all_pairs()
+  pairs = faults.ordinary_pairs()
   var dealt = Map<Faults, Game>(), seed: u64 = 0
   while dealt.size < 96 {
     var state = Game.new(seed)

@@ -89,12 +89,12 @@ test "the notebook's words lead to both faults in the poorest fare, for every pa
   set_time_limit(120s)
   street = each(Street.all)
   poorest = Fare.all.map(fare => fare.fuel).min() else panic("there are fares")
-  for hidden in faults.all_pairs() {
+  for hidden in faults.ordinary_pairs() {
     var player = Player.new(Ride.new(hidden, poorest, street))
     player.skip(15)
     player.press("n")
     signs = Reader.new(player.screen)
-    var suspects = narrow(signs, player.screen, faults.all_pairs())
+    var suspects = narrow(signs, player.screen, faults.ordinary_pairs())
     while suspects.size > 1 {
       try_a_check(edit player, signs, suspects)
       suspects = narrow(signs, player.screen, suspects)
@@ -109,7 +109,7 @@ test "the notebook's words lead to both faults in the poorest fare, for every pa
 
 test "whichever checks are bought, the notebook's words never rule out the true pair" {
   part = each(Part.all)
-  for hidden in faults.all_pairs().filter(pair => pair.part == part) {
+  for hidden in faults.ordinary_pairs().filter(pair => pair.part == part) {
     // A finding can only rule pairs out, so it's enough to try all of them together.
     var player = Player.new(Ride.new(hidden, 30, :malecon))
     player.skip(15)
@@ -120,7 +120,7 @@ test "whichever checks are bought, the notebook's words never rule out the true 
 
     player.press("n")
     expect read_findings(player.screen).size == scenes.all_scenes().size
-    expect narrow(Reader.new(player.screen), player.screen, faults.all_pairs()) == [hidden]
+    expect narrow(Reader.new(player.screen), player.screen, faults.ordinary_pairs()) == [hidden]
   }
 }
 
@@ -131,14 +131,14 @@ test "stopping the engine doesn't make worn bearings and a low charge gauge pass
   player.press("e")
   player.skip(5)
   player.press("n")
-  suspects = narrow(Reader.new(player.screen), player.screen, faults.all_pairs())
+  suspects = narrow(Reader.new(player.screen), player.screen, faults.ordinary_pairs())
   expect suspects.map(pair => pair.part) == [Part.bearings, :oil_pump]
 }
 
 test "each column of the notebook has what the dials showed as its scene ended, or else nothing" {
   set_time_limit(120s)
   part = each(Part.all)
-  for hidden in faults.all_pairs().filter(pair => pair.part == part) {
+  for hidden in faults.ordinary_pairs().filter(pair => pair.part == part) {
     var player = Player.new(Ride.new(hidden, 30, :malecon)), seen = List<Finding>()
     for scene in scenes.all_scenes() {
       if scene is :check(check) { player.press(player.key_beside(check.title)) }

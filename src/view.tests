@@ -4,7 +4,7 @@ import ./gauges { BadGauge }
 import ./player { Player }
 import ./ride { Ride }
 
-fn hot_taxi(fuel: Size) -> Ride { Ride.new(faults.all_pairs()[0], fuel, :malecon) }
+fn hot_taxi(fuel: Size) -> Ride { Ride.new(faults.ordinary_pairs()[0], fuel, :malecon) }
 
 test "the taxi drives itself" {
   var player = Player.new(hot_taxi(30))
@@ -228,7 +228,7 @@ test "a shift's summary counts just the fares that were solved" {
     player.press("f")
     expect player.screen.contains("Fare {at + 1}/5: {fare.passenger}")
     hidden = game.hidden_faults(player.state)
-    wrong = faults.all_pairs().first_where(pair => pair != hidden) else panic("there are 96")
+    wrong = faults.ordinary_pairs().first_where(pair => pair != hidden) else panic("there are 96")
     player.press("n")
     player.mark(if at < wins { hidden } else { wrong })
     player.press("\r")
