@@ -3,6 +3,7 @@ import extra/term_ui as ui
 import extra/tui { Run }
 import ./game { Fare, Game }
 import ./instruments
+import ./looking_back
 import ./ride { Ride }
 import ./scenery
 import ./scenes { Check }
@@ -36,7 +37,7 @@ pub fn show(edit state: Game) {
     scenery.show(state.ride)
   }
 
-  instruments.show(state.ride)
+  instruments.show(state.ride.samples(), state.moment(), state.marker)
   if state.ride.outcome is none { offer_checks(edit state) } else { offer_next_fare(edit state) }
 }
 
@@ -61,32 +62,36 @@ fn header(state: Game) {
 }
 
 fn offer_checks(edit state: Game) {
-  remark(state.ride, state.is_paused)
+  if state.is_paused {
+    words = looking_back.caption(state) else "“Take your time. It isn't burning anything.”"
+    looking_back.offer(edit state, "Paused. {words}")
+  } else {
+    remark(state.ride)
+  }
+
   check_menu(state.ride)
   for check in Check.all {
     if ui.is_pressed(:char(key_for(check))) {
       // The menu already shows a check as unavailable if it would be refused.
       state.ride.request(check) catch _ { continue }
-      state.is_paused = false
+      state.drive_on()
     }
   }
 
   if ui.is_pressed(:char('p'), help: if state.is_paused { "drive on" } else { "pause" }) {
-    state.is_paused = not state.is_paused
+    if state.is_paused { state.drive_on() } else { state.pause() }
   }
 }
 
 fn offer_next_fare(edit state: Game) {
   ui.label(" Dotted: what the engine really did. In brackets: the lie.", style: style.faint)
-  ui.label("")
+  looking_back.offer(edit state, looking_back.caption(state) else "")
   help = if state.is_shift_over() { "new shift" } else { "next fare" }
   if ui.is_pressed(:char('f'), help: help) { state.take_next_fare() }
 }
 
-fn remark(state: Ride, is_paused: Bool) {
-  if is_paused {
-    ui.label(" Paused. “Take your time. It isn't burning anything.”", style: style.key)
-  } else if state.check is some(running) {
+fn remark(state: Ride) {
+  if state.check is some(running) {
     ui.label(" {driver_says(running)}")
   } else if state.fuel <= low_fuel {
     ui.label(" “We're running on fumes. Tell me what's wrong with her, now!”", style: style.bad)

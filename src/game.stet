@@ -3,7 +3,7 @@ import random
 import ./engine { Part }
 import ./faults { Faults }
 import ./gauges { BadGauge, Gauge, Lie }
-import ./ride { Ride }
+import ./ride { Ride, Sample }
 import ./scenes { Street }
 
 // `welcome` is the help page as it opens the program, before the first shift has begun.
@@ -35,7 +35,9 @@ pub type Game {
   pub ride: Ride,
   pub hunch: Hunch = Hunch {},
   pub page: Page = :welcome,
-  pub is_paused: Bool = false,
+  pub readonly is_paused: Bool = false,
+  // Which of the ride's samples the player is looking back at. It's none in the present.
+  pub readonly marker: Size? = none,
   pub is_asking_to_quit: Bool = false,
 }
 
@@ -57,6 +59,29 @@ pub fn Game.new(seed: u64) -> Game {
 // The taxi only moves while the player can see its gauges.
 pub fn Game.is_driving(self) -> Bool {
   @page is :dashboard and not @is_paused and @ride.outcome is none
+}
+
+pub fn Game.pause(edit self) { @is_paused = true }
+
+pub fn Game.drive_on(edit self) {
+  @is_paused = false
+  @marker = none
+}
+
+pub fn Game.can_look_back(self) -> Bool { @is_paused or @ride.outcome is not none }
+
+// Moves the marker forward, or back if `ticks` is negative. It stops at either end of the traces.
+pub fn Game.move_marker(edit self, ticks: Int) {
+  if not @can_look_back() { return }
+
+  latest = @ride.samples().size - 1
+  wanted = max((@marker else latest) + ticks, 0)
+  @marker = if wanted < latest { wanted } else { none }
+}
+
+// The moment that the dials show.
+pub fn Game.moment(self) -> Sample {
+  if @marker is some(at) { @ride.samples()[at] } else { @ride.now() }
 }
 
 // Tells the driver what's marked in the notebook, if that's a whole diagnosis.
@@ -81,10 +106,12 @@ pub fn Game.diagnose(edit self) {
   }
 
   claim @ride.fuel == old @ride.fuel and @ride.true_faults() == truth
-  claim identical(self, Game { ..old self, ride: @ride, page: @page })
+  claim @marker == if is_whole { none } else { old @marker }
+  claim identical(self, Game { ..old self, ride: @ride, page: @page, marker: @marker })
 
   named = @hunch.as_faults() else return
   @ride.diagnose(named)
+  @marker = none
   @page = :dashboard
 }
 
@@ -133,6 +160,6 @@ pub fn Game.take_next_fare(edit self) {
   @fare = @fare.next() else :tourists
   @ride = draw_ride(edit @rng, @fare)
   @hunch = Hunch {}
-  @is_paused = false
   @page = :dashboard
+  @drive_on()
 }

@@ -4,7 +4,7 @@ import extra/term_ui as ui
 import extra/tui { Frame }
 import ./dots { Dots }
 import ./gauges { Gauge }
-import ./ride { Ride, Sample }
+import ./ride { Sample }
 import ./style
 
 const dial_columns = 14
@@ -19,34 +19,39 @@ pub fn signed(difference: Int) -> Text {
   if difference > 0 { "+{difference}" } else { "{difference}" }
 }
 
-pub fn show(state: Ride) {
-  samples = state.samples()
+// The dials show `moment`. `marker` is its place among the samples, unless it's the present.
+pub fn show(samples: [Sample], moment: Sample, marker: Size?) {
   ui.row(height: :fixed(1), () => {
     ui.label("", width: :fixed(dial_columns + axis_columns))
-    ui.canvas((edit frame) => draw_scene_labels(edit frame, samples))
+    ui.canvas((edit frame) => draw_scene_labels(edit frame, samples, marker))
   })
 
   for gauge in Gauge.all {
     ui.row(height: :fill, () => {
-      ui.canvas(
-        width: :fixed(dial_columns),
-        (edit frame) => draw_dial(edit frame, gauge, state.now()),
-      )
+      ui.canvas(width: :fixed(dial_columns), (edit frame) => draw_dial(edit frame, gauge, moment))
       ui.canvas(width: :fixed(axis_columns), (edit frame) => draw_axis(edit frame, gauge))
-      ui.canvas((edit frame) => draw_trace(edit frame, gauge, samples))
+      ui.canvas((edit frame) => draw_trace(edit frame, gauge, samples, marker))
     })
   }
 }
 
-// The latest samples that fit, at one for each dot. They scroll by whole cells, or the traces would
-// shimmer and slip against their labels.
-fn visible(samples: [Sample], columns: Size) -> [Sample] {
-  hidden_columns = max(samples.size.ceil_div(dots.per_column) - columns, 0)
-  samples[min(hidden_columns * dots.per_column, samples.size)..]
+// How many cells have scrolled off the left of a chart. It shows the latest samples, unless that
+// would put the marker left of its middle. It scrolls by whole cells, or the traces would shimmer
+// and slip against their labels.
+fn hidden_columns(samples: [Sample], marker: Size?, columns: Size) -> Int {
+  var hidden = samples.size.ceil_div(dots.per_column) - columns
+  if marker is some(at) { hidden = min(hidden, at / dots.per_column - columns / 2) }
+  max(hidden, 0)
 }
 
-fn draw_scene_labels(edit frame: Frame, samples: [Sample]) {
-  for x, sample in visible(samples, frame.columns) {
+// The samples that are in view, at one for each dot.
+fn visible(samples: [Sample], marker: Size?, columns: Size) -> [Sample] {
+  first = min(hidden_columns(samples, marker, columns) * dots.per_column, samples.size)
+  samples[first..].first_items(columns * dots.per_column)
+}
+
+fn draw_scene_labels(edit frame: Frame, samples: [Sample], marker: Size?) {
+  for x, sample in visible(samples, marker, frame.columns) {
     if sample.tick != 0 { continue }
 
     // The padding covers the end of the last label, if that scene was cut short.
@@ -68,10 +73,20 @@ fn fraction(gauge: Gauge, value: Int) -> F64 {
 
 fn nearest_dot(position: F64) -> Int { position.round().to_int() else panic("a dot is finite") }
 
-fn draw_trace(edit frame: Frame, gauge: Gauge, samples: [Sample]) {
+// The marker fills the half of a cell that its sample's dots are in.
+fn draw_marker(edit frame: Frame, samples: [Sample], marker: Size) {
+  column = marker / dots.per_column - hidden_columns(samples, marker, frame.columns)
+  half = if marker % dots.per_column == 0 { "▌" } else { "▐" }
+  for row in 0..frame.rows { frame.put(column, row, half, style.faint) }
+}
+
+fn draw_trace(edit frame: Frame, gauge: Gauge, samples: [Sample], marker: Size?) {
+  // The marker goes under the traces, or it would hide the moment that it points to.
+  if marker is some(at) { draw_marker(edit frame, samples, at) }
+
   bottom = F64(frame.rows * dots.per_row - 1)
   var needle = Dots.new(), reference = Dots.new(), previous_y: Int? = none
-  for x, sample in visible(samples, frame.columns) {
+  for x, sample in visible(samples, marker, frame.columns) {
     y = nearest_dot(bottom * (1.0 - fraction(gauge, sample.needles.on(gauge))))
     needle.join(x, previous_y else y, y)
     previous_y = y

@@ -12,7 +12,7 @@ fn sample(oil: Int, reference_oil: Int) -> Sample {
 
 fn oil_trace(samples: [Sample]) -> List<Text> {
   var frame = Frame.new((2, 2))
-  draw_trace(edit frame, :oil, samples)
+  draw_trace(edit frame, :oil, samples, none)
   frame.text().lines().map(line => "{line.trim_end()}")
 }
 

@@ -6,6 +6,12 @@ import ./game { Game }
 import ./ride { Ride }
 import ./view
 
+// The arrow keys, as a terminal sends them.
+pub const up = "\x1b[A"
+pub const down = "\x1b[B"
+pub const right = "\x1b[C"
+pub const left = "\x1b[D"
+
 // A game on a screen of 80 by 24, with no terminal.
 pub data Player { state: Game, session: ui.Session, screen: Text = "" }
 
@@ -48,6 +54,12 @@ pub fn Player.skip(edit self, seconds: Int) {
 
 // The screen with its colors.
 pub fn Player.styled_screen(edit self) -> List<List<Run>> { @render().runs() }
+
+// What's written under the three dials, such as "52 psi (-10)", from the top down.
+pub fn Player.dials(self) -> List<Text> {
+  lines = @screen.lines()
+  [10, 15, 20].map(row => "{lines[row].cut(')').0.trim()})")
+}
 
 // The first number after `label` on the screen.
 pub fn Player.number_after(self, label: Str) -> Int {

@@ -28,6 +28,8 @@ pub fn Scene.label(self) -> Str {
   }
 }
 
+pub const ticks_per_second = 4
+
 // A stretch of road and a check each last this many ticks of the game's clock.
 pub const ticks_per_scene = 20
 
