@@ -2,7 +2,7 @@
 import math { pi }
 import ./faults
 import ./gauges { Gauge }
-import ./player { Player }
+import ./player { Player, left }
 import ./ride { Ride, Sample }
 import ./scenes { Check }
 import ./style
@@ -99,10 +99,10 @@ fn expect_dial(panel: Panel, gauge: Gauge, now: Sample) {
   var reach = 0.0
   for x in 0..28 {
     for y in pivot_y - 11..=pivot_y {
-      (left, up) = (F64(13 - x), F64(pivot_y - y))
-      if not has_dot(panel.rows, x, y) or left * left + up * up > 100.0 { continue }
-      expect (left * angle.sin() - up * angle.cos()).abs() < 0.75
-      reach = max(reach, left * angle.cos() + up * angle.sin())
+      (across, up) = (F64(13 - x), F64(pivot_y - y))
+      if not has_dot(panel.rows, x, y) or across * across + up * up > 100.0 { continue }
+      expect (across * angle.sin() - up * angle.cos()).abs() < 0.75
+      reach = max(reach, across * angle.cos() + up * angle.sin())
     }
   }
 
@@ -196,5 +196,46 @@ test "a gauge's needle and trace have its title's color, and its dotted line is 
     }
 
     expect in_dial.size == 2 and in_chart.size == 2
+  }
+}
+
+// Which column of a chart's dots the marker is in. It has to be the same one in every row.
+fn marker_place(screen: Str) -> Int {
+  var places = Set<Int>()
+  for gauge in Gauge.all {
+    for row in panel_titled(screen, gauge.title).rows {
+      for column, cell in row[first_chart_column..] {
+        if cell == '▌' { places.add(2 * column) }
+        if cell == '▐' { places.add(2 * column + 1) }
+      }
+    }
+  }
+
+  [place] = places.keys() else panic("there isn't one marker in {screen}")
+  place
+}
+
+test "the marker is in view and on its moment's dots, and hides none, in a window of any shape" {
+  set_time_limit(120s)
+  (screen_columns, rows) = each((80, 24), (81, 26), (93, 41))
+  var player = Player.new(Ride.new(faults.ordinary_pairs()[91], 30, :malecon))
+  player.session.resize((screen_columns, rows))
+  player.skip(6)
+  player.tick()
+  player.press("e")
+  player.skip(34)
+  player.press(each("p", "n1tu\r"))
+
+  (history, columns) = (player.state.ride.samples(), screen_columns - first_chart_column)
+  for at in reverse 0..history.size - 1 {
+    player.press(left)
+    samples = history[at - marker_place(player.screen)..].first_items(2 * columns)
+    expect samples.size >= 2 * columns - 1
+    expect_labels(player.screen.lines()[5], samples, columns)
+    for gauge in Gauge.all {
+      panel = panel_titled(player.screen, gauge.title)
+      expect_trace(panel, gauge, samples, columns)
+      expect_dial(panel, gauge, history[at])
+    }
   }
 }
