@@ -3,16 +3,18 @@ import ./gauges { Readings }
 import ./scenes { Scene, Tick, ticks_per_scene }
 
 // The parts come in twos that behave alike on every road, so the player needs a check to choose
-// between them.
-pub table Part | title: Str {
-  radiator     | "Clogged radiator"
-  water_pump   | "Worn water pump"
-  thermostat   | "Open thermostat"
-  fan_clutch   | "Seized fan clutch"
-  bearings     | "Worn bearings"
-  oil_pump     | "Tired oil pump"
-  dynamo       | "Worn dynamo"
-  fan_belt     | "Slack fan belt"
+// between them. A subtle one shows only in movement, and rests where a healthy taxi does.
+pub table Part | title: Str           | is_subtle: Bool {
+  radiator     | "Clogged radiator"   | false
+  water_pump   | "Worn water pump"    | false
+  thermostat   | "Open thermostat"    | false
+  fan_clutch   | "Seized fan clutch"  | false
+  bearings     | "Worn bearings"      | false
+  oil_pump     | "Tired oil pump"     | false
+  dynamo       | "Worn dynamo"        | false
+  fan_belt     | "Slack fan belt"     | false
+  regulator    | "Sticking regulator" | true
+  wire         | "Chafed wire"        | true
 }
 
 // Where the engine settles when nothing is wrong with it.
@@ -105,4 +107,17 @@ pub fn advance(now: Readings, resting: Readings, scene: Scene, tick: Tick) -> Re
     oil: approach(now.oil, resting.oil + 7 * revs, min(ticks_left, 2)),
     charge: approach(now.charge, resting.charge + 5 * revs, min(ticks_left, 2)),
   }
+}
+
+// The amps that a failing part takes in a scene's kick.
+table kicked_charge(part: Part, scene: Scene) -> Int {
+  :regulator          | :check(:engine_off) => 0
+  :regulator or :wire | _                   => 12
+  _                   | _                   => 0
+}
+
+// What the engine really does at a tick, when `advance` has brought it to `smooth`.
+pub fn with_kick(smooth: Readings, part: Part, scene: Scene, tick: Tick) -> Readings {
+  if not scenes.is_kick(tick) { return smooth }
+  Readings { ..smooth, charge: smooth.charge - kicked_charge(part, scene) }
 }

@@ -29,8 +29,12 @@ test symptom {
   :fan_belt, :check(:rev)        => (15, -10, -8)
 }
 
-test "every part shows on every road, just as one other part does" {
-  part = each(Part.all)
+test "a subtle part rests where a healthy taxi does" {
+  expect symptom(each(Part.regulator, :wire), each(scenes.all_scenes())) == (0, 0, 0)
+}
+
+test "every other part shows on every road, just as one other part does" {
+  part = each(Part.all.filter(part => not part.is_subtle))
   expect Road.all.all(road => settled(part, :road(road)) != healthy(:road(road)))
   alike = Part.all.count(other => {
     Road.all.all(road => settled(other, :road(road)) == settled(part, :road(road)))

@@ -2,12 +2,13 @@
 import ./engine { Part }
 import ./gauges { BadGauge, Gauge, Lie, Readings }
 import ./scenes { Check, Scene }
+import ./shifts { Shift }
 
 pub data Faults { part: Part, bad_gauge: BadGauge }
 
 pub fn ordinary_pairs() -> List<Faults> {
   var pairs = List<Faults>()
-  for part in Part.all {
+  for part in Shift.ordinary.parts() {
     for gauge in Gauge.all {
       for lie in Lie.all {
         pairs.push(Faults { part, bad_gauge: BadGauge { gauge, lie } })
@@ -35,7 +36,7 @@ spec fn tells_apart(check: Check, a: Faults, b: Faults) -> Bool {
 }
 
 pub proof fn every_pair_has_its_own_pattern(a: Faults, b: Faults) {
-  require a != b
+  require a != b and not a.part.is_subtle and not b.part.is_subtle
 
   claim tells_apart(:headlights, a, b)
     or tells_apart(:heater, a, b)

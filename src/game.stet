@@ -5,6 +5,7 @@ import ./faults { Faults }
 import ./gauges { BadGauge, Gauge, Lie }
 import ./ride { Ride, Sample }
 import ./scenes { Street }
+import ./shifts { Shift }
 
 // `welcome` is the help page as it opens the program, before the first shift has begun.
 pub type Page = welcome | help | dashboard | notebook
@@ -31,6 +32,7 @@ pub data Score { solved: Int = 0, tips: Int = 0 }
 pub type Game {
   rng: random.Rng,
   earlier_score: Score = Score {},
+  pub readonly shift: Shift = :ordinary,
   pub readonly fare: Fare = :tourists,
   pub ride: Ride,
   pub hunch: Hunch = Hunch {},

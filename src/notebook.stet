@@ -8,6 +8,7 @@ import ./gauges { Gauge, Lie }
 import ./instruments
 import ./ride { Outcome, Ride }
 import ./scenes
+import ./shifts { Shift }
 import ./style
 
 fn part_key(part: Part) -> Char { "12345678".char_list()[Int(part)] }
@@ -33,6 +34,7 @@ table road_sign(part: Part) -> Str {
   :thermostat or :fan_clutch => "cold, oil high"
   :bearings or :oil_pump     => "oil -10"
   :dynamo or :fan_belt       => "charge -8"
+  :regulator or :wire        => "-12 A in kicks"
 }
 
 table check_sign(part: Part) -> Str {
@@ -44,6 +46,8 @@ table check_sign(part: Part) -> Str {
   :oil_pump   => "Fine at idle. Worse when revved."
   :dynamo     => "Worse with lights, but never runs hot."
   :fan_belt   => "Worse with lights. Hot with lights or revs."
+  :regulator  => "The same, except with the engine off."
+  :wire       => "The same, even with the engine off."
 }
 
 // Without the amounts, a cold engine and a low thermometer would pass, in every check, for a colder
@@ -76,7 +80,7 @@ pub fn show(edit state: Game) {
     style: style.strong,
   )
   findings(state.ride)
-  part_list(state.hunch.part)
+  part_list(state.shift, state.hunch.part)
   ui.row(() => {
     ui.column(width: :fixed(33), () => gauge_list(state.hunch.gauge))
     ui.column(width: :fill, () => lie_list(state.hunch.lie))
@@ -128,9 +132,9 @@ fn choice(key: Char, text: Str, is_marked: Bool) {
   ui.styled_text(runs, wraps: false)
 }
 
-fn part_list(marked: Part?) {
+fn part_list(shift: Shift, marked: Part?) {
   ui.label(" Which part fails?   On the road     In a check", style: style.strong)
-  for part in Part.all {
+  for part in shift.parts() {
     text = part.title.pad_end(18) + road_sign(part).pad_end(16) + check_sign(part)
     choice(part_key(part), text, marked == part)
   }
@@ -160,7 +164,7 @@ fn lie_list(marked: Lie?) {
 }
 
 fn take_diagnosis(edit state: Game) {
-  for part in Part.all {
+  for part in state.shift.parts() {
     if ui.is_pressed(:char(part_key(part))) { state.hunch.part = part }
   }
 

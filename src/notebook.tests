@@ -80,15 +80,15 @@ fn true_gap(part: Part, scene: Scene) -> Readings {
 }
 
 test "each part's sign is true of that part, on every road and in every check" {
-  part = each(Part.all)
+  part = each(Shift.ordinary.parts())
   scene = each(scenes.all_scenes())
   expect read_notebook().may_cause(part, scene, true_gap(part, scene))
 }
 
 test "no part's sign is true of another part" {
   signs = read_notebook()
-  part = each(Part.all)
-  described = Part.all.filter(other => {
+  part = each(Shift.ordinary.parts())
+  described = Shift.ordinary.parts().filter(other => {
     scenes.all_scenes().all(scene => signs.may_cause(part, scene, true_gap(other, scene)))
   })
 

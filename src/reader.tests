@@ -5,6 +5,7 @@
 import ./engine { Part }
 import ./gauges { BadGauge, Gauge, Lie, Readings }
 import ./scenes { Check, Scene }
+import ./shifts { Shift }
 
 // How a check changes what a part does on the road.
 type Effect = cures | changes_nothing | worsens | heats | does_not_heat | stays_cold
@@ -106,7 +107,7 @@ pub type Reader {
 }
 
 pub fn Reader.new(screen: Str) -> Reader {
-  parts = Map.of(Part.all, part => {
+  parts = Map.of(Shift.ordinary.parts(), part => {
     (part, read_part_sign(rest_of_line(screen, part.title.pad_end(18))))
   })
 

@@ -25,6 +25,9 @@ pub data Sample { scene: Scene, tick: Tick, needles: Readings, reference: Readin
 
 pub type Ride {
   faults: Faults,
+  // The engine as it would be without kicks. It moves on from here, so a kick leaves nothing
+  // behind.
+  smooth: Readings,
   latest: EngineSample,
   history: List<EngineSample> = [],
   finished_scenes: List<Scene> = [],
@@ -64,7 +67,7 @@ pub fn Ride.new(hidden: Faults, fuel: Size, street: Street) -> Ride {
   scene = Scene.road(street.road)
   actual = engine.settled(hidden.part, scene)
   latest = EngineSample { scene, tick: 0, actual, healthy: engine.healthy(scene) }
-  Ride { faults: hidden, latest, fuel, street }
+  Ride { faults: hidden, smooth: actual, latest, fuel, street }
 }
 
 pub fn Ride.scene(self) -> Scene {
@@ -182,10 +185,11 @@ pub fn Ride.tick(edit self) {
   if @outcome is not none { return }
 
   scene = @scene()
+  @smooth = engine.advance(@smooth, engine.settled(@faults.part, scene), scene, @ticks)
   @latest = EngineSample {
     scene,
     tick: @ticks,
-    actual: engine.advance(@latest.actual, engine.settled(@faults.part, scene), scene, @ticks),
+    actual: engine.with_kick(@smooth, @faults.part, scene, @ticks),
     healthy: engine.advance(@latest.healthy, engine.healthy(scene), scene, @ticks),
   }
 

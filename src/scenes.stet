@@ -36,6 +36,9 @@ pub const ticks_per_scene = 20
 // How many ticks of a scene have passed.
 pub type Tick = Int where 0 <= it < ticks_per_scene
 
+// Every street and check has a kick, in the ticks that end at 3.25 s and 3.50 s.
+pub fn is_kick(tick: Tick) -> Bool { tick is 12..=13 }
+
 // The taxi drives this circuit in order, so any three streets in a row have every kind of road.
 pub table Street  | title: Str        | road: Road {
   malecon         | "El Malecón"      | :open

@@ -8,6 +8,7 @@ import ./player { Player }
 import ./reader { Reader }
 import ./ride { Ride }
 import ./scenes { Check, Scene, Street }
+import ./shifts { Shift }
 
 // A column of the notebook's table: where the needles rested, and their gaps from a healthy taxi's.
 data Finding { scene: Scene, needles: Readings, gaps: Readings }
@@ -108,7 +109,7 @@ test "the notebook's words lead to both faults in the poorest fare, for every pa
 }
 
 test "whichever checks are bought, the notebook's words never rule out the true pair" {
-  part = each(Part.all)
+  part = each(Shift.ordinary.parts())
   for hidden in faults.ordinary_pairs().filter(pair => pair.part == part) {
     // A finding can only rule pairs out, so it's enough to try all of them together.
     var player = Player.new(Ride.new(hidden, 30, :malecon))
@@ -137,7 +138,7 @@ test "stopping the engine doesn't make worn bearings and a low charge gauge pass
 
 test "each column of the notebook has what the dials showed as its scene ended, or else nothing" {
   set_time_limit(120s)
-  part = each(Part.all)
+  part = each(Shift.ordinary.parts())
   for hidden in faults.ordinary_pairs().filter(pair => pair.part == part) {
     var player = Player.new(Ride.new(hidden, 30, :malecon)), seen = List<Finding>()
     for scene in scenes.all_scenes() {

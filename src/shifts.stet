@@ -1,0 +1,8 @@
+// The two kinds of shift, and the faults that each one knows.
+import ./engine { Part }
+
+pub type Shift = ordinary | master
+
+pub fn Shift.parts(self) -> List<Part> {
+  Part.all.filter(part => self is :master or not part.is_subtle)
+}
