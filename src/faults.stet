@@ -1,16 +1,18 @@
 // The pairs of faults that a taxi can have, and the pattern that each leaves on the needles.
 import ./engine { Part }
-import ./gauges { BadGauge, Gauge, Lie, Readings }
+import ./gauges { BadGauge, Gauge, Readings, Truth }
 import ./scenes { Check, Scene }
 import ./shifts { Shift }
 
 pub data Faults { part: Part, bad_gauge: BadGauge }
 
+pub fn Faults.is_subtle(self) -> Bool { @part.is_subtle or @bad_gauge.lie.is_subtle }
+
 pub fn ordinary_pairs() -> List<Faults> {
   var pairs = List<Faults>()
   for part in Shift.ordinary.parts() {
     for gauge in Gauge.all {
-      for lie in Lie.all {
+      for lie in Shift.ordinary.lies() {
         pairs.push(Faults { part, bad_gauge: BadGauge { gauge, lie } })
       }
     }
@@ -21,7 +23,7 @@ pub fn ordinary_pairs() -> List<Faults> {
 
 // Where the needles come to rest in a scene.
 pub fn Faults.pattern(self, scene: Scene) -> Readings {
-  @bad_gauge.show(engine.settled(@part, scene))
+  @bad_gauge.show(Truth.at_rest(engine.settled(@part, scene)))
 }
 
 // Two patterns that differed by a degree would be distinct, but no player could see it.
@@ -36,7 +38,7 @@ spec fn tells_apart(check: Check, a: Faults, b: Faults) -> Bool {
 }
 
 pub proof fn every_pair_has_its_own_pattern(a: Faults, b: Faults) {
-  require a != b and not a.part.is_subtle and not b.part.is_subtle
+  require a != b and not a.is_subtle() and not b.is_subtle()
 
   claim tells_apart(:headlights, a, b)
     or tells_apart(:heater, a, b)

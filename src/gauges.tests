@@ -1,6 +1,6 @@
 fn needle(gauge: Gauge, lie: Lie, truth: Int) -> Int {
   readings = Readings { temperature: truth, oil: truth, charge: truth }
-  BadGauge { gauge, lie }.show(readings).on(gauge)
+  BadGauge { gauge, lie }.show(Truth.at_rest(readings)).on(gauge)
 }
 
 test needle {

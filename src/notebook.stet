@@ -25,6 +25,8 @@ table lie_key(lie: Lie) -> Char {
   :low       => 'd'
   :stiff     => 's'
   :backwards => 'b'
+  :twitches  => 'w'
+  :lags      => 'g'
 }
 
 // These put the tables in engine.stet into words. reader.tests says what each phrase means, and the
@@ -61,10 +63,13 @@ const part_hints: [Str; 3] = [
 
 fn lie_sign(lie: Lie) -> Text {
   errors = Gauge.all.map(gauge => "{gauge.error} {gauge.unit}").join(", ")
+  twitches = Gauge.all.map(gauge => "{gauge.twitch} {gauge.unit}").join(", ")
   match lie {
     :high | :low => "always by {errors}"
     :stiff => "half as far from mid-dial"
     :backwards => "mirrored about mid-dial"
+    :twitches => "low in every kick, by {twitches}"
+    :lags => "shows the truth of 1 s earlier"
   }
 }
 
@@ -83,7 +88,7 @@ pub fn show(edit state: Game) {
   part_list(state.shift, state.hunch.part)
   ui.row(() => {
     ui.column(width: :fixed(33), () => gauge_list(state.hunch.gauge))
-    ui.column(width: :fill, () => lie_list(state.hunch.lie))
+    ui.column(width: :fill, () => lie_list(state.shift, state.hunch.lie))
   })
 
   ui.spacer()
@@ -150,7 +155,7 @@ fn gauge_list(marked: Gauge?) {
   }
 }
 
-fn lie_list(marked: Lie?) {
+fn lie_list(shift: Shift, marked: Lie?) {
   // Without the hint, worn bearings behind a low oil gauge would seem no worse at idle.
   heading: List<Run> = [
     Run { text: " How?   ", style: style.strong },
@@ -158,7 +163,7 @@ fn lie_list(marked: Lie?) {
   ]
 
   ui.styled_text(heading, wraps: false)
-  for lie in Lie.all {
+  for lie in shift.lies() {
     choice(lie_key(lie), lie.title.pad_end(14) + lie_sign(lie), marked == lie)
   }
 }
@@ -172,7 +177,7 @@ fn take_diagnosis(edit state: Game) {
     if ui.is_pressed(:char(gauge_key(gauge))) { state.hunch.gauge = gauge }
   }
 
-  for lie in Lie.all {
+  for lie in state.shift.lies() {
     if ui.is_pressed(:char(lie_key(lie))) { state.hunch.lie = lie }
   }
 

@@ -1,5 +1,5 @@
 import ./faults { Faults }
-import ./gauges { BadGauge, Readings }
+import ./gauges { BadGauge, Readings, Truth }
 import ./player { Player }
 import ./reader { Reader }
 import ./scenes { Scene }
@@ -97,10 +97,11 @@ test "no part's sign is true of another part" {
 
 test "each lie's sign is true of each gauge, from one end of its dial to the other" {
   signs = read_notebook()
-  bad_gauge = BadGauge { gauge: each(Gauge.all), lie: each(Lie.all) }
+  bad_gauge = BadGauge { gauge: each(Gauge.all), lie: each(Shift.ordinary.lies()) }
   gauge = bad_gauge.gauge
   for truth in gauge.low..=gauge.high {
-    needle = bad_gauge.show(Readings { temperature: truth, oil: truth, charge: truth }).on(gauge)
+    readings = Readings { temperature: truth, oil: truth, charge: truth }
+    needle = bad_gauge.show(Truth.at_rest(readings)).on(gauge)
     expect signs.may_show(bad_gauge, truth, needle)
   }
 

@@ -3,7 +3,7 @@
 // It mustn't use the engine's tables or the gauges' formulas, since it's what checks them. It
 // panics at words that it doesn't know, so whoever rewords a sign has to say here what it means.
 import ./engine { Part }
-import ./gauges { BadGauge, Gauge, Lie, Readings }
+import ./gauges { BadGauge, Gauge, Readings }
 import ./scenes { Check, Scene }
 import ./shifts { Shift }
 
@@ -113,7 +113,7 @@ pub fn Reader.new(screen: Str) -> Reader {
 
   var lies = Map<BadGauge, LieSign>()
   for gauge in Gauge.all {
-    for lie in Lie.all {
+    for lie in Shift.ordinary.lies() {
       lies[BadGauge { gauge, lie }] = read_lie_sign(screen, BadGauge { gauge, lie })
     }
   }

@@ -5,15 +5,15 @@ part ride_lemmas
 
 import ./engine
 import ./faults { Faults }
-import ./gauges { BadGauge, Readings }
-import ./scenes { Check, Scene, Street, Tick, ticks_per_scene }
+import ./gauges { BadGauge, Readings, Truth }
+import ./scenes { Check, Scene, Street, Tick, ticks_per_scene, ticks_per_second }
 
 // `mistaken` holds what the player named.
 pub type Outcome = solved | mistaken(Faults) | stranded
 pub type Refusal = ride_is_over | check_is_running | too_little_fuel
 
 // What the engine did in one tick, beside what a healthy one would have done.
-data EngineSample { scene: Scene, tick: Tick, actual: Readings, healthy: Readings }
+data EngineSample { scene: Scene, tick: Tick, actual: Truth, healthy: Readings }
 
 spec fn EngineSample.is_within_dials(self) -> Bool {
   @actual.is_within_dials() and @healthy.is_within_dials()
@@ -51,7 +51,7 @@ pub type Ride {
 
   claim every sample in @history {
     if sample.tick == ticks_per_scene - 1 {
-      sample.actual == engine.settled(@faults.part, sample.scene)
+      sample.actual == Truth.at_rest(engine.settled(@faults.part, sample.scene))
     }
   }
 
@@ -65,9 +65,10 @@ pub fn Ride.new(hidden: Faults, fuel: Size, street: Street) -> Ride {
   claim never panics
 
   scene = Scene.road(street.road)
-  actual = engine.settled(hidden.part, scene)
+  smooth = engine.settled(hidden.part, scene)
+  actual = Truth.at_rest(smooth)
   latest = EngineSample { scene, tick: 0, actual, healthy: engine.healthy(scene) }
-  Ride { faults: hidden, smooth: actual, latest, fuel, street }
+  Ride { faults: hidden, smooth, latest, fuel, street }
 }
 
 pub fn Ride.scene(self) -> Scene {
@@ -77,10 +78,10 @@ pub fn Ride.scene(self) -> Scene {
 fn Ride.as_seen(self, sample: EngineSample) -> Sample {
   // The gauge tells the same lie at every tick, and the truth is kept back until the ride is over.
   claim result.needles == @faults.bad_gauge.show(sample.actual)
-  claim result.reference == if @outcome is none { sample.healthy } else { sample.actual }
+  claim result.reference == if @outcome is none { sample.healthy } else { sample.actual.now }
 
   needles = @faults.bad_gauge.show(sample.actual)
-  reference = if @outcome is none { sample.healthy } else { sample.actual }
+  reference = if @outcome is none { sample.healthy } else { sample.actual.now }
   Sample { scene: sample.scene, tick: sample.tick, needles, reference }
 }
 
@@ -185,17 +186,28 @@ pub fn Ride.tick(edit self) {
   if @outcome is not none { return }
 
   scene = @scene()
+  a_second_ago = @a_second_before_next_tick()
   @smooth = engine.advance(@smooth, engine.settled(@faults.part, scene), scene, @ticks)
   @latest = EngineSample {
     scene,
     tick: @ticks,
-    actual: engine.with_kick(@smooth, @faults.part, scene, @ticks),
+    actual: Truth {
+      now: engine.with_kick(@smooth, @faults.part, scene, @ticks),
+      a_second_ago,
+      is_kick: scenes.is_kick(@ticks),
+    },
     healthy: engine.advance(@latest.healthy, engine.healthy(scene), scene, @ticks),
   }
 
   @history.push(@latest)
 
   if @ticks < ticks_per_scene - 1 { @ticks += 1 } else { @finish_scene() }
+}
+
+// In its first second, a ride holds the readings that it began with.
+fn Ride.a_second_before_next_tick(self) -> Readings {
+  at = @history.size - ticks_per_second
+  if at < 0 { @latest.actual.a_second_ago } else { @history[at].actual.now }
 }
 
 // Each street is paid for as the taxi turns into it.
