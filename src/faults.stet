@@ -1,18 +1,17 @@
 // The pairs of faults that a taxi can have, and the pattern that each leaves on the needles.
 import ./engine { Part }
-import ./gauges { BadGauge, Gauge, Readings, Truth }
+import ./gauges { BadGauge, Gauge, Lie, Readings, Truth }
 import ./scenes { Check, Scene }
-import ./shifts { Shift }
 
 pub data Faults { part: Part, bad_gauge: BadGauge }
 
 pub fn Faults.is_subtle(self) -> Bool { @part.is_subtle or @bad_gauge.lie.is_subtle }
 
-pub fn ordinary_pairs() -> List<Faults> {
+pub fn all_pairs() -> List<Faults> {
   var pairs = List<Faults>()
-  for part in Shift.ordinary.parts() {
+  for part in Part.all {
     for gauge in Gauge.all {
-      for lie in Shift.ordinary.lies() {
+      for lie in Lie.all {
         pairs.push(Faults { part, bad_gauge: BadGauge { gauge, lie } })
       }
     }
@@ -20,6 +19,9 @@ pub fn ordinary_pairs() -> List<Faults> {
 
   pairs
 }
+
+pub fn ordinary_pairs() -> List<Faults> { all_pairs().filter(pair => not pair.is_subtle()) }
+pub fn master_pairs() -> List<Faults> { all_pairs().filter(pair => pair.is_subtle()) }
 
 // Where the needles come to rest in a scene.
 pub fn Faults.pattern(self, scene: Scene) -> Readings {

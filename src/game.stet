@@ -43,8 +43,12 @@ pub type Game {
   pub is_asking_to_quit: Bool = false,
 }
 
-fn draw_ride(edit rng: random.Rng, fare: Fare) -> Ride {
-  pairs = faults.ordinary_pairs()
+fn draw_ride(edit rng: random.Rng, shift: Shift, fare: Fare) -> Ride {
+  pairs = match shift {
+    :ordinary => faults.ordinary_pairs()
+    :master => faults.master_pairs()
+  }
+
   hidden = pairs[rng.below(pairs.size)]
   Ride.new(hidden, fare.fuel, Street.all[rng.below(Street.all.size)])
 }
@@ -54,7 +58,7 @@ pub fn Game.new(seed: u64) -> Game {
   claim result.ride.fuel == result.fare.fuel and result.ride.outcome is none
 
   var rng = random.new(seed)
-  first = draw_ride(edit rng, :tourists)
+  first = draw_ride(edit rng, :ordinary, :tourists)
   Game { rng, ride: first }
 }
 
@@ -144,7 +148,7 @@ pub spec fn Game.differs_only_in_asking(self, other: Game) -> Bool {
   identical(self, Game { ..other, is_asking_to_quit: @is_asking_to_quit })
 }
 
-// Once a ride is over, moves on to the next fare, or after the last one, to a new shift.
+// Once a ride is over, moves on to the next fare, or after the last one, to an ordinary shift.
 pub fn Game.take_next_fare(edit self) {
   // A ride can't be walked away from, and the next starts with all of its money and no marks.
   claim if old @ride.outcome is none {
@@ -158,9 +162,23 @@ pub fn Game.take_next_fare(edit self) {
 
   if @ride.outcome is none { return }
 
-  @earlier_score = if @is_shift_over() { Score {} } else { @score() }
-  @fare = @fare.next() else :tourists
-  @ride = draw_ride(edit @rng, @fare)
+  if @fare.next() is some(next) {
+    @start_fare(@shift, next, @score())
+  } else {
+    @start_fare(:ordinary, :tourists, Score {})
+  }
+}
+
+// Does nothing while a shift is under way.
+pub fn Game.start_master_shift(edit self) {
+  if not @is_in_shift() { @start_fare(:master, :tourists, Score {}) }
+}
+
+fn Game.start_fare(edit self, shift: Shift, fare: Fare, earlier_score: Score) {
+  @shift = shift
+  @fare = fare
+  @earlier_score = earlier_score
+  @ride = draw_ride(edit @rng, shift, fare)
   @hunch = Hunch {}
   @page = :dashboard
   @drive_on()

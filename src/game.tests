@@ -13,7 +13,7 @@ pub fn are_same(take a: Game, take b: Game) -> Bool {
   a.rng.float() == b.rng.float()
     and (a.earlier_score, a.fare, a.ride, a.hunch) == (b.earlier_score, b.fare, b.ride, b.hunch)
     and (a.page, a.is_paused, a.is_asking_to_quit) == (b.page, b.is_paused, b.is_asking_to_quit)
-    and a.marker == b.marker
+    and (a.shift, a.marker) == (b.shift, b.marker)
 }
 
 fn Game.win(edit self) { @ride.diagnose(hidden_faults(self)) }
@@ -98,4 +98,31 @@ test "the fare, its first street and the last fare's part rule out no faults" {
   }
 
   expect with_fare.size == 96 * 5 and with_street.size == 96 * 9 and with_last_part.size == 96 * 8
+}
+
+// The faults and the first street of each fare, in the master's shift that a seed opens with.
+fn master_deals(seed: u64) -> List<(Faults, Street)> {
+  var game = Game.new(seed), deals = List<(Faults, Street)>()
+  game.start_master_shift()
+  for _ in Fare.all {
+    deals.push((hidden_faults(game), game.ride.street))
+    game.win()
+    game.take_next_fare()
+  }
+
+  deals
+}
+
+test "each master's fare deals all 84 pairs with a new fault, on any street, and no others" {
+  var with_fare = Set<(Faults, Int)>(), with_street = Set<(Faults, Street)>()
+  for seed in 0..2000 {
+    for fare, (pair, street) in master_deals(u64(seed)) {
+      expect pair.part is :regulator | :wire or pair.bad_gauge.lie is :twitches | :lags
+      with_fare.add((pair, fare))
+      with_street.add((pair, street))
+    }
+  }
+
+  expect with_fare.size == 84 * 5 and with_street.size == 84 * 9
+  expect master_deals(7) == master_deals(7)
 }
