@@ -37,6 +37,8 @@ pub type Game {
   pub ride: Ride,
   pub hunch: Hunch = Hunch {},
   pub page: Page = :welcome,
+  // Whether the master's notebook is at its second page.
+  pub is_notebook_turned: Bool = false,
   pub readonly is_paused: Bool = false,
   // Which of the ride's samples the player is looking back at. It's none in the present.
   pub readonly marker: Size? = none,
@@ -180,6 +182,7 @@ fn Game.start_fare(edit self, shift: Shift, fare: Fare, earlier_score: Score) {
   @earlier_score = earlier_score
   @ride = draw_ride(edit @rng, shift, fare)
   @hunch = Hunch {}
+  @is_notebook_turned = false
   @page = :dashboard
   @drive_on()
 }

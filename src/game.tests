@@ -13,7 +13,7 @@ pub fn are_same(take a: Game, take b: Game) -> Bool {
   a.rng.float() == b.rng.float()
     and (a.earlier_score, a.fare, a.ride, a.hunch) == (b.earlier_score, b.fare, b.ride, b.hunch)
     and (a.page, a.is_paused, a.is_asking_to_quit) == (b.page, b.is_paused, b.is_asking_to_quit)
-    and (a.shift, a.marker) == (b.shift, b.marker)
+    and (a.shift, a.marker, a.is_notebook_turned) == (b.shift, b.marker, b.is_notebook_turned)
 }
 
 fn Game.win(edit self) { @ride.diagnose(hidden_faults(self)) }

@@ -6,9 +6,9 @@ import ./player { Player, left }
 import ./ride { Ride }
 import ./scenes { Check, Scene, Street }
 
-// A player at the start of an open street.
+// A master at the start of an open street.
 fn riding(part: Part, gauge: Gauge, lie: Lie, fuel: Size = 30) -> Player {
-  Player.new(Ride.new(Faults { part, bad_gauge: BadGauge { gauge, lie } }, fuel, :malecon))
+  Player.new(Ride.new(Faults { part, bad_gauge: BadGauge { gauge, lie } }, fuel, :malecon), :master)
 }
 
 // Asks for a check, and returns what one dial read at each of its moments, such as "3.25".
@@ -69,6 +69,9 @@ test "a lagging gauge is a second late across the start of a check, and rests on
   off = player.watch("e", :oil)
   expect off["1.00"] == "46 psi (+44)" and off["1.25"] == "23 psi (+22)"
   expect player.noted("off") == ["92 0", "0 0", "-4 0"]
+  player.press("n7og\r")
+  expect player.screen.contains("Both right!")
+  expect player.screen.contains("Worn dynamo, and the oil gauge lags.")
 }
 
 test "a lagging gauge shows a kick a second late" {

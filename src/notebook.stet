@@ -3,7 +3,7 @@
 import extra/term_ui as ui
 import extra/tui { Run }
 import ./engine { Part }
-import ./game { Game }
+import ./game { Game, Hunch }
 import ./gauges { Gauge, Lie }
 import ./instruments
 import ./ride { Outcome, Ride }
@@ -11,7 +11,7 @@ import ./scenes
 import ./shifts { Shift }
 import ./style
 
-fn part_key(part: Part) -> Char { "12345678".char_list()[Int(part)] }
+fn part_key(part: Part) -> Char { "1234567890".char_list()[Int(part)] }
 
 table gauge_key(gauge: Gauge) -> Char {
   :temperature => 't'
@@ -53,13 +53,21 @@ table check_sign(part: Part) -> Str {
 }
 
 // Without the amounts, a cold engine and a low thermometer would pass, in every check, for a colder
-// engine and a low oil gauge. Without the last line, a stopped engine would seem to break the
-// signs.
-const part_hints: [Str; 3] = [
+// engine and a low oil gauge.
+const heat_hints: [Str; 2] = [
   "Hot is +12 to +21 °C, and cold is -9 to -18 °C.",
   "Real heat thins the oil, by 2 psi for 3 °C. A lie moves just one needle.",
-  "With the engine off, it stays hot or cold, but no part moves oil or charge.",
 ]
+
+// Without this, a stopped engine would seem to break the signs. A chafed wire does move its charge.
+table stopped_engine_hint(shift: Shift) -> Str {
+  :ordinary => "With the engine off, it stays hot or cold, but no part moves oil or charge."
+  :master   => "With the engine off, it stays hot or cold, but oil and charge rest as usual."
+}
+
+const kick_hint = "Every street and check has a kick, at 3.25 s and 3.50 s. Watch the traces."
+const lag_hint = "A lag crosses streets and checks. It holds a fare's first reading for 1 s."
+const new_fault_hint = "Every taxi has a new fault: part 9 or 0, lie w or g, or one of each."
 
 fn lie_sign(lie: Lie) -> Text {
   errors = Gauge.all.map(gauge => "{gauge.error} {gauge.unit}").join(", ")
@@ -85,19 +93,52 @@ pub fn show(edit state: Game) {
     style: style.strong,
   )
   findings(state.ride)
-  part_list(state.shift, state.hunch.part)
-  ui.row(() => {
-    ui.column(width: :fixed(33), () => gauge_list(state.hunch.gauge))
-    ui.column(width: :fill, () => lie_list(state.shift, state.hunch.lie))
-  })
+  match state.shift {
+    :ordinary => ordinary_signs(state.hunch)
+    :master => master_signs(edit state)
+  }
 
-  ui.spacer()
   if state.ride.outcome is some(outcome) {
     ui.label(" {ending(outcome)}: this fare is over. Press n for the verdict.", style: style.key)
   } else {
     take_diagnosis(edit state)
   }
 }
+
+fn ordinary_signs(marks: Hunch) {
+  part_list(:ordinary, marks.part)
+  ui.row(() => {
+    ui.column(width: :fixed(33), () => gauge_list(marks.gauge))
+    ui.column(width: :fill, () => lie_list(:ordinary, marks.lie))
+  })
+
+  ui.spacer()
+}
+
+// These take two pages. Either takes every mark, so both list the marks so far.
+fn master_signs(edit state: Game) {
+  marks = state.hunch
+  if state.is_notebook_turned {
+    gauge_list(marks.gauge)
+    lie_list(:master, marks.lie)
+    hint(lag_hint)
+  } else {
+    part_list(:master, marks.part)
+  }
+
+  hint(kick_hint)
+  hint(new_fault_hint)
+  ui.spacer()
+  titles = [marks.part?.title, marks.gauge?.title, marks.lie?.title]
+  ui.label(" Marked: {titles.map(title => "{title else "?"}").join(" / ")}")
+
+  other_page = if state.is_notebook_turned { "the parts" } else { "the lies" }
+  if ui.is_pressed(:tab, help: other_page) {
+    state.is_notebook_turned = not state.is_notebook_turned
+  }
+}
+
+fn hint(text: Str) { ui.label("   {text}", style: style.faint) }
 
 fn findings(ride: Ride) {
   var heading: List<Run> = [Run { text: "".pad_end(13) }]
@@ -138,13 +179,18 @@ fn choice(key: Char, text: Str, is_marked: Bool) {
 }
 
 fn part_list(shift: Shift, marked: Part?) {
-  ui.label(" Which part fails?   On the road     In a check", style: style.strong)
+  // The longest row fills the screen, so "Sticking regulator" takes its space from the next column.
+  title_width = if shift is :master { 19 } else { 18 }
+  road_width = 34 - title_width
+  heading = " Which part fails?".pad_end(3 + title_width) + "On the road".pad_end(road_width)
+  ui.label(heading + "In a check", style: style.strong)
   for part in shift.parts() {
-    text = part.title.pad_end(18) + road_sign(part).pad_end(16) + check_sign(part)
+    text = part.title.pad_end(title_width) + road_sign(part).pad_end(road_width) + check_sign(part)
     choice(part_key(part), text, marked == part)
   }
 
-  for hint in part_hints { ui.label("   {hint}", style: style.faint) }
+  for text in heat_hints { hint(text) }
+  hint(stopped_engine_hint(shift))
 }
 
 fn gauge_list(marked: Gauge?) {

@@ -4,8 +4,10 @@ import ./player { Player }
 import ./reader { Reader }
 import ./scenes { Scene }
 
+// Opens the notebook of the shift that deals this pair.
 fn open_notebook(hidden: Faults) -> Player {
-  var player = Player.new(Ride.new(hidden, 30, :malecon))
+  shift = if hidden.is_subtle() { Shift.master } else { :ordinary }
+  var player = Player.new(Ride.new(hidden, 30, :malecon), shift)
   player.press("n")
   player
 }
@@ -17,7 +19,7 @@ fn in_words(pair: Faults) -> Text {
 }
 
 test "every pair is won by the keys that the notebook prints beside it" {
-  for hidden in faults.ordinary_pairs() {
+  for hidden in faults.all_pairs() {
     var player = open_notebook(hidden)
     player.mark(hidden)
     expect player.screen.contains(" {in_words(hidden)}?")
@@ -164,4 +166,43 @@ test "after a diagnosis the rest of the notebook stays, and its marks can't be c
   expect player.styled_screen()[..22] == earlier[..22]
   expect player.prompt().contains("this fare is over") and not player.screen.contains("…")
   expect player.screen.lines()[23].trim() == "n back to the gauges  q quit"
+}
+
+test "the ordinary notebook has one page, and knows no new fault" {
+  var player = Player.with_seed(9)
+  player.press("\rn")
+  opened = player.styled_screen()
+  for key in ["9", "0", "w", "g", "\t"] {
+    player.press(key)
+    expect player.styled_screen() == opened and player.state.hunch == Hunch {}
+  }
+
+  for word in ["regulator", "wire", "twitches", "lags", "kick", "Marked", "tab"] {
+    expect not player.screen.contains(word)
+  }
+}
+
+test "Tab turns the master's notebook, and each page fits and takes every mark" {
+  var player =
+    open_notebook(Faults { part: :wire, bad_gauge: BadGauge { gauge: :oil, lie: :lags } })
+  (turns, pointed_to) = each((0, "▸0 Chafed wire"), (1, "▸g lags"), (2, "▸0 Chafed wire"))
+  player.press("\t".repeat(turns) + "9w")
+  expect player.screen.contains("Marked: Sticking regulator / ? / twitches")
+  player.press("0og")
+  expect player.screen.contains(pointed_to) and player.screen.contains("Every taxi has a new fault")
+  expect player.prompt() == "Chafed wire, and the oil gauge lags?"
+  expect player.screen.lines()[23].ends_with("q quit") and not player.screen.contains("…")
+  player.press("\r")
+  expect player.screen.contains("Both right!")
+}
+
+test "the master's notebook keeps its page until the next fare, and turns after a verdict too" {
+  var player = open_notebook(faults.master_pairs()[0])
+  player.press("\t1tu\rn9")
+  expect player.prompt() == "Wrong diagnosis: this fare is over. Press n for the verdict."
+  expect player.screen.contains("▸u reads high")
+  player.press("\t")
+  expect player.screen.contains("▸1 Clogged radiator")
+  player.press("\tnfn")
+  expect player.screen.contains("Which part fails?") and player.screen.contains("Marked: ? / ? / ?")
 }

@@ -4,6 +4,7 @@ import extra/tui { Frame, Run }
 import ./faults { Faults }
 import ./game { Game }
 import ./ride { Ride }
+import ./shifts { Shift }
 import ./view
 
 // The arrow keys, as a terminal sends them.
@@ -21,8 +22,9 @@ pub fn Player.of(take state: Game) -> Player { Player { state, session: ui.Sessi
 pub fn Player.with_seed(seed: u64) -> Player { Player.of(Game.new(seed)) }
 
 // Starts on the dashboard, with `ride` as the first fare.
-pub fn Player.new(take ride: Ride) -> Player {
+pub fn Player.new(take ride: Ride, shift: Shift = :ordinary) -> Player {
   var player = Player.with_seed(1)
+  if shift is :master { player.state.start_master_shift() }
   player.state.ride = ride
   player.press("\r")
   player
@@ -80,6 +82,12 @@ pub fn Player.key_beside(self, title: Str) -> Text {
 
 // With the notebook open, marks a diagnosis by the keys that are printed there.
 pub fn Player.mark(edit self, named: Faults) {
-  titles = [named.part.title, named.bad_gauge.gauge.title, named.bad_gauge.lie.title]
-  @press(titles.map(title => @key_beside(title)).join(""))
+  @turn_to("Which part fails?")
+  @press(@key_beside(named.part.title))
+  @turn_to("Which gauge lies?")
+  @press(@key_beside(named.bad_gauge.gauge.title) + @key_beside(named.bad_gauge.lie.title))
+}
+
+fn Player.turn_to(edit self, heading: Str) {
+  if not @screen.contains(heading) { @press("\t") }
 }
