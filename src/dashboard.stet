@@ -48,7 +48,7 @@ fn header(state: Game) {
   fuel_style = if fuel <= low_fuel { style.bad } else { style.good }
   ui.row(() => {
     ui.label(
-      " Fare {Int(state.fare) + 1}/{Fare.all.size}: {state.fare.passenger}",
+      " {state.shift.heading} {Int(state.fare) + 1}/{Fare.all.size}: {state.fare.passenger}",
       style: style.strong,
       width: :fill,
     )

@@ -90,9 +90,9 @@ test "Alt-h on the help page doesn't buy the heater" {
 
 test "on every page, a key that's pasted or pressed with Alt does nothing" {
   run_as_written()
-  to_page = each("", "\r", "\rn5ou", "\rn5ou\r", "\rq")
+  to_page = each("", "\r", "\rn5ou", "\rn5ou\r", "\rq", "mn5ou")
   expected = screen_after([to_page, ""])
-  for key in "lhiernpfqy?12345678tocudsb\r".chars {
+  for key in "lhiernpfmqy?1234567890tocudsbwg\t\r".chars {
     (with_alt, pasted) = ("\x1b{key}", "\x1b[200~{key}\x1b[201~")
     expect screen_after([to_page, with_alt]) == expected
     expect screen_after([to_page, pasted]) == expected

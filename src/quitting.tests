@@ -6,7 +6,7 @@ import ./player { Player }
 const whole_shift = "\rn1tu\r" + "fn1tu\r".repeat(4)
 
 // The keys that lead to each page of a shift, in each of its states.
-const places_in_shift: [Str; 12] = [
+const places_in_shift: [Str; 15] = [
   "\r",
   "\x1b",
   "\rp",
@@ -19,6 +19,9 @@ const places_in_shift: [Str; 12] = [
   "\rn2tu\rn",
   "\rn1tu\r?",
   "\rn1tu\rf",
+  "m",
+  "mn\t9w",
+  "mn1tu\r",
 ]
 
 fn after(keys: Str) -> Player {

@@ -2,7 +2,11 @@
 import ./engine { Part }
 import ./gauges { Lie }
 
-pub type Shift = ordinary | master
+// `heading` is what the header calls a fare.
+pub table Shift | heading: Str {
+  ordinary      | "Fare"
+  master        | "Master"
+}
 
 pub fn Shift.parts(self) -> List<Part> {
   Part.all.filter(part => self is :master or not part.is_subtle)

@@ -62,9 +62,11 @@ fn show_page(edit state: Game) {
     :welcome | :help => {
       help.show()
       if ui.is_pressed(:enter, help: "ride") or ui.is_pressed(:escape) { state.page = :dashboard }
+      if state.page is :welcome { offer_master_shift(edit state) }
     }
     :dashboard => {
       dashboard.show(edit state)
+      if state.is_shift_over() { offer_master_shift(edit state) }
       if ui.is_pressed(:char('n'), help: "notebook and diagnosis") { state.page = :notebook }
       if ui.is_pressed(:char('?'), help: "help") { state.page = :help }
     }
@@ -75,4 +77,8 @@ fn show_page(edit state: Game) {
       }
     }
   }
+}
+
+fn offer_master_shift(edit state: Game) {
+  if ui.is_pressed(:char('m'), help: "master's shift") { state.start_master_shift() }
 }

@@ -1,0 +1,65 @@
+import ./game
+import ./player { Player }
+
+fn Player.header(self) -> Str { @screen.lines()[0] }
+
+fn Player.win(edit self) {
+  @press("n")
+  @mark(game.hidden_faults(@state))
+  @press("\r")
+}
+
+fn Player.expect_m_to_do_nothing(edit self) {
+  earlier = copy @state
+  @press("m")
+  expect game.are_same(@state, earlier) and not @screen.contains("m master's shift")
+}
+
+test "m starts a master's shift from the opening page" {
+  var player = Player.with_seed(9)
+  player.press("")
+  expect player.screen.lines()[23] == "enter ride  m master's shift  q quit"
+  player.press("m")
+  expect player.header().starts_with(" Master 1/5: Two tourists")
+  expect player.number_after("Fuel $") == 30
+  player.wait(5)
+  expect player.number_after("Fuel $") == 29
+  player.press("q")
+  expect player.screen.contains("End the shift?")
+}
+
+test "m does nothing in either shift until the fifth verdict, where m and f each start their own" {
+  var player = Player.with_seed(9)
+  (start, heading) = each(("\r", "Fare"), ("m", "Master"))
+  player.press(start)
+  for at, fuel in [30, 24, 19, 15, 12] {
+    player.press("f")
+    expect player.header().starts_with(" {heading} {at + 1}/5: {player.state.fare.passenger} ")
+    expect player.number_after("Fuel $") == fuel
+    for keys in ["", "p", "?", "\rn", "n"] {
+      player.press(keys)
+      player.expect_m_to_do_nothing()
+    }
+
+    player.win()
+    if at < 4 { player.expect_m_to_do_nothing() }
+  }
+
+  expect player.screen.contains("Shift over: 5 of 5, and $100 in tips")
+  expect player.screen.lines()[23]
+    == "f new shift  m master's shift  n notebook and diagnosis  ? help  q quit"
+  (again, next_heading) = each(("f", "Fare"), ("m", "Master"))
+  player.press(again)
+  expect player.header().starts_with(" {next_heading} 1/5: Two tourists")
+  expect player.header().contains("Solved 0  Tips $0")
+  expect game.hidden_faults(player.state).is_subtle() == (again == "m")
+}
+
+test "the ordinary shift of seed 9 keeps its five taxis" {
+  var player = Player.with_seed(9)
+  player.press("\r")
+  for marks in ["1tu", "2tu", "8ou", "6od", "2ts"] {
+    player.press("fn{marks}\r")
+    expect player.screen.contains("Both right!")
+  }
+}
