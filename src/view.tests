@@ -236,3 +236,10 @@ test "a shift's summary counts just the fares that were solved" {
 
   expect player.screen.contains("Shift over: {wins} of 5, and ${tips} in tips. {reputation}")
 }
+
+test "the help page explains the master's shift and looking back, and all of it fits" {
+  var player = Player.with_seed(9)
+  player.press(each("", "\r?", "m?"))
+  expect player.screen.contains("move a marker") and player.screen.contains("In a master's shift")
+  expect player.screen.contains("at the fifth verdict.") and not player.screen.contains("…")
+}
