@@ -48,8 +48,8 @@ table check_sign(part: Part) -> Str {
   :oil_pump   => "Fine at idle. Worse when revved."
   :dynamo     => "Worse with lights, but never runs hot."
   :fan_belt   => "Worse with lights. Hot with lights or revs."
-  :regulator  => "The same, except with the engine off."
-  :wire       => "The same, even with the engine off."
+  :regulator  => "Kicks too, except with the engine off."
+  :wire       => "Kicks too, even with the engine off."
 }
 
 // Without the amounts, a cold engine and a low thermometer would pass, in every check, for a colder
@@ -65,7 +65,7 @@ table stopped_engine_hint(shift: Shift) -> Str {
   :master   => "With the engine off, it stays hot or cold, but oil and charge rest as usual."
 }
 
-const kick_hint = "Every street and check has a kick, at 3.25 s and 3.50 s. Watch the traces."
+const kick_hint = "A street or check kicks at 3.25 s and 3.50 s. Parts 9 and 0 show only then."
 const lag_hint = "A lag crosses streets and checks. It holds a fare's first reading for 1 s."
 const new_fault_hint = "Every taxi has a new fault: part 9 or 0, lie w or g, or one of each."
 

@@ -70,7 +70,19 @@ test "marks that are short of a part, a gauge or a lie don't use up the one try"
   expect player.state.ride.outcome is none and player.screen.contains("Mark a part")
 }
 
-fn read_notebook() -> Reader { Reader.new(open_notebook(faults.ordinary_pairs()[0]).screen) }
+fn read_notebook(shift: Shift) -> Reader {
+  if shift is :ordinary {
+    return Reader.new(open_notebook(faults.ordinary_pairs()[0]).screen)
+  }
+
+  var player = open_notebook(faults.master_pairs()[0])
+  Reader.new(player.both_pages())
+}
+
+fn true_kick(part: Part, scene: Scene) -> Int {
+  resting = engine.settled(part, scene)
+  engine.with_kick(resting, part, scene, 12).charge - resting.charge
+}
 
 fn true_gap(part: Part, scene: Scene) -> Readings {
   (actual, usual) = (engine.settled(part, scene), engine.healthy(scene))
@@ -82,29 +94,39 @@ fn true_gap(part: Part, scene: Scene) -> Readings {
 }
 
 test "each part's sign is true of that part, on every road and in every check" {
-  part = each(Shift.ordinary.parts())
+  shift = each(Shift.all)
+  signs = read_notebook(shift)
+  part = each(shift.parts())
   scene = each(scenes.all_scenes())
-  expect read_notebook().may_cause(part, scene, true_gap(part, scene))
+  expect signs.may_cause(part, scene, true_gap(part, scene))
+  expect signs.kick(part, scene) == true_kick(part, scene)
 }
 
 test "no part's sign is true of another part" {
-  signs = read_notebook()
-  part = each(Shift.ordinary.parts())
-  described = Shift.ordinary.parts().filter(other => {
-    scenes.all_scenes().all(scene => signs.may_cause(part, scene, true_gap(other, scene)))
+  shift = each(Shift.all)
+  signs = read_notebook(shift)
+  part = each(shift.parts())
+  described = shift.parts().filter(other => {
+    scenes.all_scenes().all(scene => {
+      signs.may_cause(part, scene, true_gap(other, scene))
+        and signs.kick(part, scene) == true_kick(other, scene)
+    })
   })
 
   expect described == [part]
 }
 
 test "each lie's sign is true of each gauge, from one end of its dial to the other" {
-  signs = read_notebook()
-  bad_gauge = BadGauge { gauge: each(Gauge.all), lie: each(Shift.ordinary.lies()) }
+  shift = each(Shift.all)
+  signs = read_notebook(shift)
+  bad_gauge = BadGauge { gauge: each(Gauge.all), lie: each(shift.lies()) }
   gauge = bad_gauge.gauge
   for truth in gauge.low..=gauge.high {
     readings = Readings { temperature: truth, oil: truth, charge: truth }
     needle = bad_gauge.show(Truth.at_rest(readings)).on(gauge)
     expect signs.may_show(bad_gauge, truth, needle)
+    kicked = bad_gauge.show(Truth { ..Truth.at_rest(readings), is_kick: true }).on(gauge)
+    expect signs.may_show(bad_gauge, truth, kicked, is_kick: true)
   }
 
   // Mid-dial is where the dial's needle stands upright.

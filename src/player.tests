@@ -88,6 +88,14 @@ pub fn Player.mark(edit self, named: Faults) {
   @press(@key_beside(named.bad_gauge.gauge.title) + @key_beside(named.bad_gauge.lie.title))
 }
 
+// Both pages of the master's notebook, which has to be open.
+pub fn Player.both_pages(edit self) -> Text {
+  @press("\t")
+  other = copy @screen
+  @press("\t")
+  "{@screen}\n{other}"
+}
+
 fn Player.turn_to(edit self, heading: Str) {
   if not @screen.contains(heading) { @press("\t") }
 }

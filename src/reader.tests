@@ -3,12 +3,19 @@
 // It mustn't use the engine's tables or the gauges' formulas, since it's what checks them. It
 // panics at words that it doesn't know, so whoever rewords a sign has to say here what it means.
 import ./engine { Part }
-import ./gauges { BadGauge, Gauge, Readings }
+import ./gauges { BadGauge, Gauge, Lie, Readings }
 import ./scenes { Check, Scene }
-import ./shifts { Shift }
 
 // How a check changes what a part does on the road.
-type Effect = cures | changes_nothing | worsens | heats | does_not_heat | stays_cold
+type Effect =
+  | cures
+  | changes_nothing
+  | worsens
+  | heats
+  | does_not_heat
+  | stays_cold
+  | kicks
+  | does_not_kick
 
 fn meaning(sentence: Str) -> List<(Check, Effect)> {
   match sentence {
@@ -27,6 +34,8 @@ fn meaning(sentence: Str) -> List<(Check, Effect)> {
       (:rev, :does_not_heat),
     ]
     "Hot with lights or revs" => [(:headlights, :heats), (:rev, :heats)]
+    "Kicks too, except with the engine off" => [(:engine_off, :does_not_kick)]
+    "Kicks too, even with the engine off" => [(:engine_off, :kicks)]
     else => panic("the reader doesn't know what \"{sentence}\" means")
   }
 }
@@ -37,6 +46,7 @@ data PartSign {
   oil_by_heat: Int = 0,
   oil: Int = 0,
   charge: Int = 0,
+  charge_in_kicks: Int = 0,
   effects: List<(Check, Effect)> = [],
 }
 
@@ -44,9 +54,9 @@ fn number(word: Str) -> Int { word.trim().to_int() else panic("\"{word}\" isn't 
 
 fn numbers_in(text: Str) -> List<Int> { text.words().filter_map(word => word.to_int()) }
 
-fn read_part_sign(row: Str) -> PartSign {
+fn read_part_sign(on_road: Str, in_check: Str) -> PartSign {
   var sign = PartSign {}
-  for phrase in row[..16].trim().split_text(", ") {
+  for phrase in on_road.trim().split_text(", ") {
     match phrase.words().list() {
       ["hot"] => sign.heat = 1
       ["cold"] => sign.heat = -1
@@ -54,11 +64,12 @@ fn read_part_sign(row: Str) -> PartSign {
       ["oil", "high"] => sign.oil_by_heat = 1
       ["oil", amount] => sign.oil = number(amount)
       ["charge", amount] => sign.charge = number(amount)
+      [amount, "A", "in", "kicks"] => sign.charge_in_kicks = number(amount)
       else => panic("the reader doesn't know what \"{phrase}\" means")
     }
   }
 
-  for sentence in row[16..].trim().trim_suffix(".").split_text(". ") {
+  for sentence in in_check.trim().trim_suffix(".").split_text(". ") {
     sign.effects.append(meaning(sentence))
   }
 
@@ -66,7 +77,12 @@ fn read_part_sign(row: Str) -> PartSign {
 }
 
 // What the notebook says of one gauge that lies in one way.
-type LieSign = off_by(Int) | half_as_far_from(Int) | mirrored_about(Int)
+type LieSign =
+  | off_by(Int)
+  | half_as_far_from(Int)
+  | mirrored_about(Int)
+  | off_in_kicks_by(Int)
+  | late
 
 fn read_lie_sign(screen: Str, bad_gauge: BadGauge) -> LieSign {
   BadGauge { gauge, lie } = bad_gauge
@@ -76,22 +92,28 @@ fn read_lie_sign(screen: Str, bad_gauge: BadGauge) -> LieSign {
 
   words = rest_of_line(lists, lie.title).trim()
   match (lie.title, words) {
-    ("reads high", _) => :off_by(error_in(words, unit))
-    ("reads low", _) => :off_by(-error_in(words, unit))
+    ("reads high", _) => :off_by(error_in(words, "always by ", unit))
+    ("reads low", _) => :off_by(-error_in(words, "always by ", unit))
     ("is stiff", "half as far from mid-dial") => :half_as_far_from(number(amount))
     ("is backwards", "mirrored about mid-dial") => :mirrored_about(number(amount))
+    ("twitches", _) => :off_in_kicks_by(-error_in(words, "low in every kick, by ", unit))
+    ("lags", "shows the truth of 1 s earlier") => :late
     else => panic("the reader doesn't know a gauge that {lie.title} and is {words}")
   }
 }
 
-fn error_in(words: Str, unit: Str) -> Int {
-  errors = words.strip_prefix("always by ") else panic("\"{words}\" gives no errors")
+fn error_in(words: Str, opening: Str, unit: Str) -> Int {
+  errors = words.strip_prefix(opening) else panic("\"{words}\" gives no errors")
   number(errors.split_text(", ").filter_map(item => item.strip_suffix(" {unit}"))[0])
 }
 
 fn rest_of_line(text: Str, start: Str) -> Str {
   (_, some(rest)) = text.cut_text(start) else panic("no {start} in {text}")
   rest.cut('\n').0
+}
+
+fn line_with(text: Str, words: Str) -> Text {
+  text.lines().first_where(line => line.contains(words)) else panic("no {words} in {text}")
 }
 
 pub type Reader {
@@ -106,14 +128,19 @@ pub type Reader {
   knows_a_stopped_engine: Bool,
 }
 
+// `screen` has all of the notebook's pages. The reader knows just the faults that they list.
 pub fn Reader.new(screen: Str) -> Reader {
-  parts = Map.of(Shift.ordinary.parts(), part => {
-    (part, read_part_sign(rest_of_line(screen, part.title.pad_end(18))))
+  heading = line_with(screen, "Which part fails?")
+  road_column = heading.find_bytes("On the road") else panic("no road in {heading}")
+  check_column = heading.find_bytes("In a check") else panic("no check in {heading}")
+  parts = Map.of(Part.all.filter(part => screen.contains(part.title)), part => {
+    row = line_with(screen, part.title)
+    (part, read_part_sign(row[road_column..check_column], row[check_column..]))
   })
 
   var lies = Map<BadGauge, LieSign>()
   for gauge in Gauge.all {
-    for lie in Shift.ordinary.lies() {
+    for lie in Lie.all.filter(lie => screen.contains(lie.title)) {
       lies[BadGauge { gauge, lie }] = read_lie_sign(screen, BadGauge { gauge, lie })
     }
   }
@@ -126,8 +153,12 @@ pub fn Reader.new(screen: Str) -> Reader {
   [psi, degrees] = numbers_in(hint) else panic("no rate in {hint}")
   expect hint == " {psi} psi for {degrees} °C. A lie moves just one needle."
   knows_that_needles_stop = screen.contains("A needle stops at the end of its dial.")
-  knows_a_stopped_engine =
-    screen.contains("With the engine off, it stays hot or cold, but no part moves oil or charge.")
+  knows_a_stopped_engine = screen.contains(
+    "With the engine off, it stays hot or cold, but no part moves oil or charge."
+  )
+    or screen.contains(
+      "With the engine off, it stays hot or cold, but oil and charge rest as usual."
+    )
   Reader {
     parts,
     lies,
@@ -139,13 +170,22 @@ pub fn Reader.new(screen: Str) -> Reader {
   }
 }
 
-// Whether the notebook lets this gauge show `needle` when the truth is `truth`.
-pub fn Reader.may_show(self, bad_gauge: BadGauge, truth: Int, needle: Int) -> Bool {
+// Whether the notebook lets this gauge show `needle` when the truth is `truth`. If the gauge is
+// late, `needle` is what it shows a second afterward.
+pub fn Reader.may_show(
+  self,
+  bad_gauge: BadGauge,
+  truth: Int,
+  needle: Int,
+  is_kick: Bool = false,
+) -> Bool {
   // In halves, since a needle that's half as far can be rounded either way.
   var halves = match @lies[bad_gauge] {
     :off_by(error) => 2 * (truth + error)
     :half_as_far_from(middle) => middle + truth
     :mirrored_about(middle) => 2 * (2 * middle - truth)
+    :off_in_kicks_by(error) if is_kick => 2 * (truth + error)
+    :off_in_kicks_by(_) | :late => 2 * truth
   }
 
   if @knows_that_needles_stop {
@@ -183,6 +223,15 @@ pub fn Reader.may_cause(self, part: Part, scene: Scene, gap: Readings) -> Bool {
     changes.all(((now, on_road)) => now == on_road)
   }
 }
+
+// How many amps the notebook says that this part adds in a scene's kick.
+pub fn Reader.kick(self, part: Part, scene: Scene) -> Int {
+  sign = @parts[part]
+  if scene is :check(check) and sign.effects.has((check, :does_not_kick)) { return 0 }
+  sign.charge_in_kicks
+}
+
+pub fn Reader.is_late(self, bad_gauge: BadGauge) -> Bool { @lies[bad_gauge] is :late }
 
 pub fn Reader.mentions(self, part: Part, check: Check) -> Bool {
   @parts[part].effects.any(((mentioned, _)) => mentioned == check)
