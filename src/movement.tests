@@ -154,3 +154,65 @@ test "a twitching needle stops at the end of its dial" {
   var player = riding(:dynamo, :oil, :twitches)
   expect player.watch("e", :oil)["3.25"] == "0 psi (0)"
 }
+
+test "four taxis that agree on every street are parted by idle and engine off, for the last $9" {
+  (part, gauge, lie, idle_oil, kick_when_off) = each(
+    (Part.bearings, Gauge.charge, Lie.twitches, "4 psi (-16)", "-16 A (-12)"),
+    (Part.oil_pump, Gauge.charge, Lie.twitches, "20 psi (0)", "-16 A (-12)"),
+    (Part.regulator, Gauge.oil, Lie.low, "10 psi (-10)", "-4 A (0)"),
+    (Part.wire, Gauge.oil, Lie.low, "10 psi (-10)", "-16 A (-12)"),
+  )
+  var player = riding(part, gauge, lie), other = riding(:bearings, :charge, :twitches)
+  for _ in Street.all {
+    player.skip(5)
+    other.skip(5)
+    expect player.styled_screen() == other.styled_screen()
+  }
+
+  player = riding(part, gauge, lie, fuel: 12)
+  player.skip(15)
+  expect player.number_after("Fuel $") == 9
+  expect player.watch("i", :oil)["5.00"] == idle_oil
+  expect player.number_after("Fuel $") == 5
+  expect player.watch("e", :charge)["3.25"] == kick_when_off
+  expect player.number_after("Fuel $") == 0
+  player.press("n")
+  player.mark(Faults { part, bad_gauge: BadGauge { gauge, lie } })
+  player.press("\r")
+  expect player.screen.contains("Both right!") and player.screen.contains("Solved 1  Tips $0")
+}
+
+// The needles in a check that's asked for `wait` ticks after the end of `street`.
+fn needles_in_check(hidden: Faults, street: Street, wait: Int, check: Check) -> List<Readings> {
+  var taxi = Ride.new(hidden, 30, street)
+  for _ in 0..20 + wait { taxi.tick() }
+  taxi.request(check)
+  for _ in 0..20 { taxi.tick() }
+  taxi.samples().last_items(20).map(sample => sample.needles)
+}
+
+fn are_visibly_apart(one: [Readings], other: [Readings]) -> Bool {
+  least = Readings { temperature: 8, oil: 8, charge: 6 }
+  for at, needles in one {
+    for gauge in Gauge.all {
+      if (needles.on(gauge) - other[at].on(gauge)).abs() >= least.on(gauge) { return true }
+    }
+  }
+
+  false
+}
+
+test "after any street, and at any tick of the next, some check sets any two of 180 pairs apart" {
+  street = each(Street.all)
+  for wait in 0..20 {
+    var earlier = List<List<List<Readings>>>()
+    for pair in faults.all_pairs() {
+      by_check = Check.all.map(check => needles_in_check(pair, street, wait, check))
+      expect earlier.all(other => {
+        Check.all.any(check => are_visibly_apart(by_check[Int(check)], other[Int(check)]))
+      })
+
+      earlier.push(by_check)
+    }
+  }
+}

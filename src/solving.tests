@@ -4,7 +4,7 @@ import ./engine { Part }
 import ./faults { Faults }
 import ./game { Fare }
 import ./gauges { BadGauge, Gauge, Readings }
-import ./player { Player }
+import ./player { Player, left }
 import ./reader { Reader }
 import ./ride { Ride }
 import ./scenes { Check, Scene, Street }
@@ -164,5 +164,97 @@ test "each column of the notebook has what the dials showed as its scene ended, 
       seen.push(finding)
       player.press("n")
     }
+  }
+}
+
+// The needles at 1.00 s, 3.50 s, 4.50 s and 5.00 s of a scene.
+data Trace { scene: Scene, early: Readings, kick: Readings, late_kick: Readings, rest: Readings }
+
+fn needles_after(edit player: Player, keys: Str) -> Readings {
+  player.press(keys)
+  [temperature, oil, charge] = player.dials().filter_map(dial => dial.cut(' ').0.to_int())
+    else panic("can't read the dials in {player.screen}")
+  Readings { temperature, oil, charge }
+}
+
+// Pauses on the gauges, and looks back at the scene that has just ended.
+fn read_trace(edit player: Player) -> Trace {
+  rest = needles_after(edit player, "p")
+  late_kick = needles_after(edit player, left.repeat(2))
+  kick = needles_after(edit player, left.repeat(4))
+  early = needles_after(edit player, left.repeat(10))
+  all_scenes = scenes.all_scenes()
+  scene = all_scenes.first_where(scene => player.screen.contains("back: {scene.label()}, 1.00 s"))
+  player.press("p")
+  Trace { scene: scene else panic("no scene has just ended"), early, kick, late_kick, rest }
+}
+
+// Whether the signs let a pair's needles kick as they did. The notebook doesn't say how soon a
+// needle settles, so this allows for one that's still 2 away.
+fn may_kick(signs: Reader, pair: Faults, trace: Trace) -> Bool {
+  Gauge.all.all(gauge => {
+    kick = if gauge is :charge { signs.kick(pair.part, trace.scene) } else { 0 }
+    rest = trace.rest.on(gauge)
+    if gauge != pair.bad_gauge.gauge { return (trace.kick.on(gauge) - rest - kick).abs() <= 2 }
+
+    seen = if signs.is_late(pair.bad_gauge) { trace.late_kick } else { trace.kick }
+    for truth in gauge.low..=gauge.high {
+      if not signs.may_show(pair.bad_gauge, truth, rest) { continue }
+      for needle in seen.on(gauge) - 2..=seen.on(gauge) + 2 {
+        if signs.may_show(pair.bad_gauge, truth + kick, needle, is_kick: true) { return true }
+      }
+    }
+
+    false
+  })
+}
+
+// A needle that had a visible way to go is late just if it hadn't set off after a second.
+fn may_set_off(signs: Reader, pair: Faults, start: Readings, trace: Trace) -> Bool {
+  Gauge.all.all(gauge => {
+    is_late = gauge == pair.bad_gauge.gauge and signs.is_late(pair.bad_gauge)
+    (trace.rest.on(gauge) - start.on(gauge)).abs() < 8
+      or (trace.early.on(gauge) == start.on(gauge)) == is_late
+  })
+}
+
+// Watches three streets, opens the notebook, and returns it with the pairs that it leaves open.
+fn watch_three_streets(edit player: Player) -> (Reader, List<Faults>) {
+  var traces = List<Trace>()
+  for _ in 0..3 {
+    player.skip(5)
+    traces.push(read_trace(edit player))
+  }
+
+  player.press("n")
+  signs = Reader.new(player.both_pages())
+  suspects = narrow(signs, player.screen, faults.master_pairs()).filter(pair => {
+    traces.all(seen => may_kick(signs, pair, seen))
+      and [1, 2].all(at => may_set_off(signs, pair, traces[at - 1].rest, traces[at]))
+  })
+
+  (signs, suspects)
+}
+
+test "the notebook and the traces lead to both faults in the poorest master's fare" {
+  set_time_limit(120s)
+  street = each(Street.all)
+  poorest = Fare.all.map(fare => fare.fuel).min() else panic("there are fares")
+  for hidden in faults.master_pairs() {
+    var player = Player.new(Ride.new(hidden, poorest, street), :master)
+    (signs, after_streets) = watch_three_streets(edit player)
+    var suspects = after_streets
+    while suspects.size > 1 {
+      try_a_check(edit player, signs, suspects)
+      player.press("n")
+      seen = read_trace(edit player)
+      player.press("n")
+      suspects = narrow(signs, player.screen, suspects).filter(pair => may_kick(signs, pair, seen))
+    }
+
+    expect suspects == [hidden]
+    player.mark(suspects[0])
+    player.press("\r")
+    expect player.screen.contains("Both right!")
   }
 }
