@@ -1,4 +1,7 @@
+import ./engine { Part }
+import ./faults
 import ./player { Player, down, left, right, up }
+import ./ride { Ride }
 
 fn Player.is_looking_at(self, moment: Str) -> Bool {
   @screen.contains("Looking back: {moment}") and @has_marker()
@@ -133,4 +136,33 @@ test "the fuel, the prices and the notebook stay in the present, however long th
   expect player.styled_screen() == notebook
   player.press("n" + down.repeat(30))
   expect game.are_same(player.state, state)
+}
+
+fn without_brackets(dials: [Text]) -> List<Text> { dials.map(dial => "{dial.cut('(').0}") }
+
+test "in all 180 taxis, looking back shows every needle as it was, before the verdict and after" {
+  set_time_limit(120s)
+  part = each(Part.all)
+  for hidden in faults.all_pairs().filter(pair => pair.part == part) {
+    // The check cuts the street short in the middle of its kick.
+    var player = Player.new(Ride.new(hidden, 30, :neptuno), :master), live = List<List<Text>>()
+    for tick in 0..38 {
+      if tick == 13 { player.press("e") }
+      player.tick()
+      live.push(player.dials())
+    }
+
+    taxi = copy player.state.ride
+    player.press("p")
+    for dials in reverse live {
+      expect player.dials() == dials and player.state.ride == taxi
+      player.press(left)
+    }
+
+    player.press("n1tu\r")
+    for dials in reverse live {
+      expect without_brackets(player.dials()) == without_brackets(dials)
+      player.press(left)
+    }
+  }
 }

@@ -4,9 +4,10 @@ import ./engine { Part }
 import ./faults { Faults }
 import ./game { Fare, Game }
 import ./gauges { Readings }
-import ./player { Player }
+import ./player { Player, left, up }
 import ./ride { Ride }
 import ./scenes { Street }
+import ./shifts { Shift }
 
 // The rows that show readings: the dials and traces, and the notebook's findings once there are
 // any.
@@ -38,14 +39,30 @@ fn compare_screens(edit players: List<Player>) -> Int {
   by_needles.size
 }
 
-test "all 96 taxis look the same but for their readings, and wholly so if their needles agree" {
+fn pairs_in(shift: Shift) -> List<Faults> {
+  if shift is :master { faults.master_pairs() } else { faults.ordinary_pairs() }
+}
+
+test "a shift's taxis look the same but for their readings, and wholly so if their needles agree" {
   set_time_limit(120s)
+  shift = each(Shift.all)
   street = each(Street.malecon, :la_rampa, :neptuno)
   check_key = each("l", "h", "i", "e", "r")
 
   // The money is nearly gone by the end, so that the driver's warning is compared too.
-  var players = faults.ordinary_pairs().map(pair => Player.new(Ride.new(pair, 7, street)))
-  steps = [("", 0), ("", 5), (check_key, 1), ("p", 0), ("p", 4), ("n5ou", 0), ("n?", 0), ("\r", 1)]
+  var players = pairs_in(shift).map(pair => Player.new(Ride.new(pair, 7, street), shift))
+  steps = [
+    ("", 0),
+    ("", 5),
+    (check_key, 1),
+    ("p", 0),
+    (left, 0),
+    ("p", 4),
+    ("n5ou", 0),
+    ("\t9w", 0),
+    ("n?", 0),
+    ("\r", 1),
+  ]
   for (keys, seconds) in steps {
     for edit player in players {
       player.press(keys)
@@ -53,18 +70,18 @@ test "all 96 taxis look the same but for their readings, and wholly so if their 
     }
 
     expect players[0].state.ride.outcome is none
-    expect 1 < compare_screens(edit players) < 96
+    expect 1 < compare_screens(edit players) < players.size
   }
 }
 
-// A game for each of the 96 pairs, at the start of `fare` on `street`, with no fare solved. They
+// A game for each of a shift's pairs, at the start of `fare` on `street`, with no fare solved. They
 // come from seeds, so they have whatever the deal may have learned about their faults.
-fn deal_every_pair(fare: Fare, street: Street) -> List<Game> {
-  pairs = faults.ordinary_pairs()
+fn deal_every_pair(shift: Shift, fare: Fare, street: Street) -> List<Game> {
+  pairs = pairs_in(shift)
   var dealt = Map<Faults, Game>(), seed: u64 = 0
-  while dealt.size < 96 {
+  while dealt.size < pairs.size {
     var state = Game.new(seed)
-    state.page = :dashboard
+    if shift is :master { state.start_master_shift() } else { state.page = :dashboard }
     while state.fare != fare {
       state.ride.diagnose(if game.hidden_faults(state) == pairs[0] { pairs[1] } else { pairs[0] })
       state.take_next_fare()
@@ -79,14 +96,15 @@ fn deal_every_pair(fare: Fare, street: Street) -> List<Game> {
 
 test "no page gives a fault away, in any fare and at any amount of money" {
   set_time_limit(120s)
+  shift = each(Shift.all)
   fare = each(Fare.all)
-  keys = each("", "p", "l", "h", "i", "e", "r", "n", "n5ou", "?", "q")
-  var games = deal_every_pair(fare, Street.all[Int(fare)])
+  keys = each("", "p", "p{up}", "l", "h", "i", "e", "r", "n", "n5ou", "n\t9cw", "?", "q")
+  var games = deal_every_pair(shift, fare, Street.all[Int(fare)])
   for fuel in reverse 0..fare.fuel + 1 {
     expect games.all(state => state.ride.fuel == fuel and state.ride.outcome is none)
     var players = games.map(state => Player.of(state))
     for edit player in players { player.session.send_keys(keys) }
-    expect 1 < compare_screens(edit players) < 96
+    expect 1 < compare_screens(edit players) < players.size
 
     for edit state in games {
       for _ in 0..scenes.ticks_per_scene { state.ride.tick() }

@@ -1,4 +1,4 @@
-// Plays one fare of the built program, PROGRAM, on a terminal of its own.
+// Plays a shift of the built program, PROGRAM, and starts a master's, on a terminal of its own.
 import exec
 import net
 import settings
@@ -40,6 +40,15 @@ fn main() {
   wait_for(terminal, edit screen, "That gauge was borrowed")
   terminal.add("n".bytes)
   wait_for(terminal, edit screen, "this fare is over. Press n for the verdict.")
+  terminal.add("n\x1b[A".bytes)
+  wait_for(terminal, edit screen, "Looking back: ")
+
+  terminal.add("fn1tu\r".repeat(4).bytes)
+  wait_for(terminal, edit screen, "m master's shift")
+  terminal.add("m".bytes)
+  wait_for(terminal, edit screen, "Master 1/5")
+  terminal.add("n\tg".bytes)
+  wait_for(terminal, edit screen, "▸g lags")
   terminal.add("q".bytes)
   wait_for(terminal, edit screen, "End the shift?")
   terminal.add("y".bytes)
