@@ -95,6 +95,18 @@ fn approach(value: Int, target: Int, slowness: Int) -> Int {
   value + gap.sign() * gap.abs().ceil_div(slowness)
 }
 
+// The furthest that the temperature can be from rest, after each number of a scene's ticks. Then
+// the same for the oil and the charge.
+const slow_gaps: [Int; 20] = [93, 74, 59, 47, 37, 29, 23, 18, 14, 11, 8, 6, 4, 3, 2, 1, 0, 0, 0, 0]
+const quick_gaps: [Int; 20] = [80, 40, 20, 10, 9, 9, 9, 9, 9, 9, 9, 9, 9, 4, 2, 1, 0, 0, 0, 0]
+
+// The engine is at rest with a second to spare, so even a lagging needle gets there in time.
+pub spec fn is_settling(now: Readings, resting: Readings, ticks: Tick) -> Bool {
+  (now.temperature - resting.temperature).abs() <= slow_gaps[ticks]
+    and (now.oil - resting.oil).abs() <= quick_gaps[ticks]
+    and (now.charge - resting.charge).abs() <= quick_gaps[ticks]
+}
+
 // The engine one tick later, on its way to `resting`. Heat moves more slowly than oil or current.
 pub fn advance(now: Readings, resting: Readings, scene: Scene, tick: Tick) -> Readings {
   // However a scene began, it ends the same way.

@@ -44,6 +44,15 @@ pub type Ride {
   // Nothing ever goes off the dials.
   claim @latest.is_within_dials() and every sample in @history { sample.is_within_dials() }
 
+  // There's room on the dial for a kick.
+  claim @smooth.is_within_dials() and @smooth.charge >= -18
+
+  // The engine is on its way to rest, and from 4.00 s of a scene on, it has been there.
+  claim engine.is_settling(@smooth, @resting(), @ticks) and @ticks <= @history.size
+  claim every at in @history.size - @ticks + 15..@history.size {
+    @history[at].actual.now == @resting()
+  }
+
   // The notebook only has findings that the needles have shown.
   claim every scene in @finished_scenes {
     any sample in @history { sample.scene == scene and sample.tick == ticks_per_scene - 1 }
@@ -57,6 +66,8 @@ pub type Ride {
 
 // Lets other modules' claims speak of the faults. Their code can't call it.
 pub spec fn Ride.true_faults(self) -> Faults { @faults }
+
+spec fn Ride.resting(self) -> Readings { engine.settled(@faults.part, @scene()) }
 
 // The taxi arrives warm, and with enough in its tank for the first street.
 pub fn Ride.new(hidden: Faults, fuel: Size, street: Street) -> Ride {
