@@ -76,10 +76,18 @@ pub fn Game.drive_on(edit self) {
   @marker = none
 }
 
-pub fn Game.can_look_back(self) -> Bool { @is_paused or @ride.outcome is not none }
+fn Game.can_look_back(self) -> Bool { @is_paused or @ride.outcome is not none }
 
 // Moves the marker forward, or back if `ticks` is negative. It stops at either end of the traces.
 pub fn Game.move_marker(edit self, ticks: Int) {
+  // Looking back changes nothing in the fare, and the marker is never past the end of the traces.
+  claim identical(self, Game { ..old self, marker: @marker })
+  claim if @is_paused or @ride.outcome is not none {
+    if @marker is some(at) { at < @ride.samples().size - 1 }
+  } else {
+    @marker == old @marker
+  }
+
   if not @can_look_back() { return }
 
   latest = @ride.samples().size - 1

@@ -1,5 +1,5 @@
-// The rules that compare two rides: a bad gauge never changes the engine, and a ride gives nothing
-// away but its needles.
+// The rules that compare two rides: a bad gauge never changes the engine, a ride gives nothing
+// away but its needles, and its past stays as it was.
 part of ride
 
 fn Ride.with_gauge(self, bad_gauge: BadGauge) -> Ride {
@@ -14,6 +14,11 @@ fn Ride.after(take self, check: Check?) -> Ride {
     @tick()
   }
 
+  self
+}
+
+fn Ride.after_naming(take self, named: Faults) -> Ride {
+  @diagnose(named)
   self
 }
 
@@ -62,4 +67,22 @@ pub proof fn only_the_needles_tell(a: Ride, b: Ride, scene: Scene, check: Check)
   claim a.samples() == b.samples()
   claim a.finding(scene) == b.finding(scene)
   claim a.scene() == b.scene() and a.refusal(check) == b.refusal(check) and a.answer() == b.answer()
+}
+
+// `later` has every moment that `earlier` has, under the same name and with the same needles.
+spec fn keeps_the_past(earlier: [Sample], later: [Sample]) -> Bool {
+  earlier.size <= later.size and every at in 0..earlier.size {
+    later[at] == Sample { ..earlier[at], reference: later[at].reference }
+  }
+}
+
+// Each tick adds what the dials then show to the traces, and nothing that follows changes it.
+pub proof fn the_traces_are_what_the_dials_showed(ride: Ride, check: Check?, named: Faults) {
+  spec ticked = ride.after(none)
+  claim if ride.outcome is none {
+    ticked.samples().size == ride.samples().size + 1 and ticked.samples().last() == ticked.now()
+  }
+
+  claim keeps_the_past(ride.samples(), ride.after(check).samples())
+  claim keeps_the_past(ride.samples(), ride.after_naming(named).samples())
 }
