@@ -55,9 +55,16 @@ fn draw_ride(edit rng: random.Rng, shift: Shift, fare: Fare) -> Ride {
   Ride.new(hidden, fare.fuel, Street.all[rng.below(Street.all.size)])
 }
 
+// A master's taxi always has a subtle fault, and an ordinary one never does.
+spec fn Game.is_fairly_dealt(self) -> Bool {
+  Faults { part, bad_gauge } = @ride.true_faults()
+  (part is :regulator | :wire or bad_gauge.lie is :twitches | :lags) == (@shift == :master)
+}
+
 // The same seed deals the same taxis.
 pub fn Game.new(seed: u64) -> Game {
   claim result.ride.fuel == result.fare.fuel and result.ride.outcome is none
+  claim result.shift == :ordinary and result.is_fairly_dealt()
 
   var rng = random.new(seed)
   first = draw_ride(edit rng, :ordinary, :tourists)
@@ -167,6 +174,9 @@ pub fn Game.take_next_fare(edit self) {
     @ride.outcome is none and @ride.fuel == @fare.fuel and @hunch == Hunch {} and @is_driving()
   }
 
+  claim if old @ride.outcome is not none { @is_fairly_dealt() and @marker is none }
+  claim @shift == if (old self).is_shift_over() { Shift.ordinary } else { old @shift }
+
   // The score is carried on, until the shift is over.
   claim @score() == if (old self).is_shift_over() { Score {} } else { (old self).score() }
 
@@ -181,6 +191,19 @@ pub fn Game.take_next_fare(edit self) {
 
 // Does nothing while a shift is under way.
 pub fn Game.start_master_shift(edit self) {
+  claim if (old self).is_in_shift() {
+    identical(self, old self)
+  } else {
+    @shift == :master
+      and @fare == :tourists
+      and @score() == Score {}
+      and @is_fairly_dealt()
+      and @ride.fuel == @fare.fuel
+      and @hunch == Hunch {}
+      and @marker is none
+      and @is_driving()
+  }
+
   if not @is_in_shift() { @start_fare(:master, :tourists, Score {}) }
 }
 
