@@ -54,16 +54,37 @@ sure.
 | `t` `o` `c`, and `u` `d` `s` `b` | In the notebook, marks the gauge, and how it lies |
 | Enter | In the notebook, gives your diagnosis. You get one try |
 | `f` | After the verdict, takes the next fare |
+| `m` | On the opening page and at the fifth verdict, starts a master's shift |
 | `p` `?` | Pause and help |
+| Arrows | In a pause or after a verdict, look back: Left and Right by 0.25 s, Up and Down by 5 s |
 | `q` | Quits. During a shift it asks first: `y` ends it, and `n` or Esc goes back |
 
 A shift is five fares, whose money falls from $30 to $12. When you're right, you keep what's left as
 a tip. After each fare, the dotted traces change to show what the engine really did.
 
+Looking back moves a marker along the traces, and the dials show that moment. The fuel, the prices and
+the notebook stay in the present. Driving on, a check, a diagnosis or a new fare takes you back there.
+
+### The master's shift
+
+Four more faults show only in movement, so the notebook's resting numbers won't find them. Every
+street and check lasts five seconds, and has a *kick* at 3.25 s and 3.50 s.
+
+| Key | Fault | Its sign |
+|-|-|-|
+| `9` | Sticking regulator | The real charge is 12 A lower in every kick, except with the engine off |
+| `0` | Chafed wire | The same, but with the engine off too |
+| `w` | A gauge that twitches | It reads low in every kick, by 20 °C, 16 psi or 12 A |
+| `g` | A gauge that lags | It shows the truth of one second earlier |
+
+That makes 180 pairs, and a master's fare has one of the 84 with a new fault. Its notebook has two
+pages, which Tab turns. The money and the scoring are the same, but a fare can take two checks.
+
 ## What's proved
 
-- **Patterns.** Any two pairs of faults differ in some check by at least 8 °C, 8 psi or 6 A. A street
-  or a check that runs to its end leaves the needles on its pair's pattern, whatever came before it.
+- **Patterns.** Any two of the 96 ordinary pairs rest at least 8 °C, 8 psi or 6 A apart in some check.
+  Telling all 180 apart is only tested. In all 180, a street or a check that runs to its end leaves
+  the needles on its pair's resting pattern, whatever came before it, and even if one of them lags.
 - **Gauges.** Swapping one bad gauge for another changes nothing in the engine, its history or the
   fuel, at the start of a ride, as it's driven or in a check. The two good gauges show the truth, the
   bad one distorts every tick by the same rule, and no reading goes off its dial.
@@ -81,6 +102,11 @@ a tip. After each fare, the dotted traces change to show what the engine really 
 - **Going back.** While the game asks "End the shift?", no key and no wait changes anything in it but
   whether it's still asking. A shift counts as under way except on the opening help page and after
   the fifth verdict. That `q` asks then, and changes nothing itself, is only tested.
+- **Looking back.** Moving the marker changes nothing else in the game, and it can't move unless the
+  taxi is paused or the ride is over. Each tick adds the needles' present readings to the traces, and
+  no later tick, check or diagnosis changes them. That the screen shows the marked one is only tested.
+- **Shifts.** A master's fare is always dealt a new fault, and an ordinary one never is. A master's
+  shift starts from the first fare with no score, and can't start while a shift is under way.
 
 Apart from "Going back", the proofs stop at the rules, in src/game.stet and src/ride.stet and what
 they call. None is about which key does what, or about what's drawn. "No giveaways" covers just the
@@ -95,28 +121,36 @@ don't cover a new public field, or what src/game.stet learns as it deals. Those 
 
 ## What's only tested
 
-- **The keys.** All 96 pairs are won by the keys that the notebook prints. For eight of them, every
-  diagnosis with one wrong mark is tried, and loses. A key that's pasted or held with Alt does nothing.
+- **The keys.** All 180 pairs are won by the keys that the notebook prints. For eight ordinary ones,
+  every diagnosis with one wrong mark is tried, and loses. A key that's pasted or held with Alt does
+  nothing.
+- **That all 180 pairs differ.** For any two, some check has a moment at which they're at least 8 °C,
+  8 psi or 6 A apart. That's tried after each of the nine streets, and at each tick of the next.
+- **Kicks, twitches and lags** are compared with a slow model, in generated taxis on generated routes.
+- **Looking back on the screen.** In all 180 taxis, on one route, the dials read as they did at the
+  time. In one taxi, the marker and the scrolled charts are read back dot by dot, in three windows.
 - **The prices on the screen.** Each check is offered and charged as shown, at every amount up to $30.
 - **Quitting.** `q` asks on every page of a shift, and ends the program at once outside one. No ASCII
   key but Ctrl-C ends a shift unasked, and only `y`, `n` and Esc answer. That's tried with Alt and
   pasted too. The answers work in windows down to 0 by 0.
 - **A finished fare's notebook** says how the fare ended, and takes no marks.
-- **That the screen adds no giveaway.** All 96 taxis look the same, in words and colors, but for
-  their readings, and wholly so if their needles agree. That's tried in each of the five fares, at
-  every amount from its full money down to $0: on the gauges, in a pause, on asking for each check,
-  in the notebook with no marks and with three, on the help page and at "End the shift?".
+- **That the screen adds no giveaway.** All of a shift's taxis look the same, in words and colors,
+  but for their readings, and wholly so if their needles agree. That's tried in each fare of both
+  shifts, at every amount from its full money down to $0: on the gauges, in a pause, looking back, on
+  asking for each check, in the notebook with no marks and on each of its pages with three, on the
+  help page and at "End the shift?".
   - Those screens are 80 by 24, at the start of a street, on one route for each fare, with no check
     bought and no fare solved before. The middle and the end of a check are compared only in the
     first fare, near the end of its money.
   - The rows with the dials, charts or findings are compared only between taxis whose needles agree,
     so a giveaway drawn in those rows could pass these tests.
-- **The deal.** Any pair can turn up in any fare, and on any first street.
-- **The instruments.** In all 96 taxis, each dial and chart is read back dot by dot and compared with
-  its own gauge, and the notebook's findings are compared with the dials.
+- **The deal.** Any of a shift's pairs can turn up in any of its fares, and on any first street.
+- **The instruments.** In all 96 ordinary taxis, each dial and chart is read back dot by dot and
+  compared with its own gauge, and the notebook's findings are compared with the dials.
 - **How each part and each lie moves the needles, and that the notebook's signs say so.**
   src/reader.tests says what each phrase means, and those meanings were written by hand. It takes a
   check that the notebook doesn't mention for a part to be like the road.
-- **That the poorest fare is enough.** A player who has only the screen solves all 96 pairs on $12,
-  from every street, without guessing. That player reads numbers exactly and makes no slips.
+- **That the poorest fare is enough.** A player who has only the screen solves all 180 pairs on $12,
+  from every street, without guessing. That player reads numbers exactly and makes no slips. In a
+  master's fare it looks back for kicks and lateness, and can need the last peso.
 - The clock, the pauses, small windows and the terminal. The scenery is barely tested.
