@@ -1,7 +1,10 @@
 # Notes
 
 ## Open questions
-None.
+- **Is a bill of $3 right before the master's fifth fare?** The garage's bill is meant to be $4, but
+  that would leave $8, and break rule 5: some master's taxis take both Idle ($4) and Engine off ($5).
+  So that one bill is $3, and leaves $9. That's enough, but only for a player who asks for a check
+  before the free street ends. A bill of $1 would pay for two whole streets, and no bill for three.
 
 ## Rules that must always hold
 1. No two of the 180 pairs look the same: after any street, some check sets them visibly apart.
@@ -9,13 +12,16 @@ None.
 3. A check costs exactly the fuel that was shown beforehand, and one that's refused costs nothing.
 4. I win if I name both faults before the fuel runs out, and in no other way.
 5. Every fare of either shift has enough money to find both faults without guessing, from what's on
-   the screen.
+   the screen, even after a garage bill.
 6. Until the fare is over, in either shift, the screen tells me nothing about the faults but what
    the needles have shown.
 7. During a shift, no key but Ctrl-C ends the program without asking.
 8. If I ask to quit and then go back, nothing has changed, whatever else I pressed and however long
    I took.
 9. Looking back changes nothing in the fare, and shows each needle exactly as it was.
+10. A fare starts short of its usual money by exactly the bill that the last verdict showed, and by
+    nothing if it showed none.
+11. A bill never touches the tips that I've earned.
 
 ## Other rules
 - The first street of a fare is free, and each later one is paid for as the taxi turns into it. So
@@ -39,8 +45,11 @@ None.
 - A needle stops at the end of its dial, so an oil gauge that reads low shows 0 with the engine off.
 - The notebook says by how much "hot" and "cold" can be out, that a needle stops, and what a stopped
   engine shows. Without those, its signs would leave a guess or rule out the true pair.
-- Each fare draws its pair afresh, from the ordinary shift's 96 or the master's 84, and has less money
-  than the last whether or not that one was solved. Nothing is saved between runs.
+- Each fare draws its pair afresh, from the ordinary shift's 96 or the master's 84. Nothing is saved
+  between runs.
+- Any lost fare but the fifth brings a bill, which comes off just the next fare's usual money. Bills
+  don't add up, and what was left in the lost fare doesn't pay them. So a fare can start with as much
+  as the one before it, or more.
 - After the fifth fare, `m` works where `f` does: on the verdict, and not in the notebook or the help.
 - A lagging gauge's first reading is the one on its dial as the fare opens, even if a check starts at
   once. Its second is one of the taxi's, so it doesn't catch up in a pause.
