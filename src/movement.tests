@@ -3,7 +3,7 @@ import ./engine { Part }
 import ./faults { Faults }
 import ./gauges { BadGauge, Gauge, Lie, Readings }
 import ./player { Player, left }
-import ./ride { Ride }
+import ./ride { Ride, Sample }
 import ./scenes { Check, Scene, Street }
 
 // A master at the start of an open street.
@@ -180,6 +180,43 @@ test "four taxis that agree on every street are parted by idle and engine off, f
   player.mark(Faults { part, bad_gauge: BadGauge { gauge, lie } })
   player.press("\r")
   expect player.screen.contains("Both right!") and player.screen.contains("Solved 1  Tips $0")
+}
+
+// The traces, with the dotted ones left out, since the truth takes their place if the fuel runs
+// out.
+fn needles_on_eight_pesos(hidden: Faults, street: Street, wait: u8, route: Route) -> List<Sample> {
+  var taxi = Ride.new(hidden, 8, street)
+  for _ in 0..wait % 64 { taxi.tick() }
+  for (check, ticks) in route {
+    taxi.request(check) catch _ {}
+    for _ in 0..ticks % 64 { taxi.tick() }
+  }
+
+  taxi.samples().map(sample => Sample { ..sample, reference: sample.needles })
+}
+
+// So whichever of the dear checks a player buys, two taxis that could have led there are left.
+test "$8 can't part those four taxis" (street: Street, wait: u8, route: Route) {
+  twitching = BadGauge { gauge: :charge, lie: :twitches }
+  low = BadGauge { gauge: :oil, lie: :low }
+  taxis: List<(Part, BadGauge)> = [
+    (:bearings, twitching),
+    (:oil_pump, twitching),
+    (:regulator, low),
+    (:wire, low),
+  ]
+  [bearings, oil_pump, regulator, wire] = taxis.map(((part, bad_gauge)) => {
+    needles_on_eight_pesos(Faults { part, bad_gauge }, street, wait, route)
+  }) else panic("there are four")
+
+  first_dear = wire.find_where(sample => sample.scene is :check(:idle | :engine_off | :rev))
+  until = first_dear else wire.size
+  expect [bearings, oil_pump, regulator].all(other => other[..until] == wire[..until])
+  if wire.any(sample => sample.scene == :check(:engine_off)) {
+    expect bearings == oil_pump
+  } else {
+    expect regulator == wire
+  }
 }
 
 // The needles in a check that's asked for `wait` ticks after the end of `street`.

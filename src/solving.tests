@@ -61,38 +61,50 @@ fn possible_gaps(signs: Reader, finding: Finding, bad_gauge: BadGauge) -> List<R
   gaps
 }
 
+fn may_rest(signs: Reader, pair: Faults, finding: Finding) -> Bool {
+  possible_gaps(signs, finding, pair.bad_gauge)
+    .any(gap => signs.may_cause(pair.part, finding.scene, gap))
+}
+
 // The pairs that the notebook's signs leave open, after its findings.
 fn narrow(signs: Reader, screen: Str, pairs: [Faults]) -> List<Faults> {
   findings = read_findings(screen)
-  pairs.filter(pair => findings.all(finding => {
-    possible_gaps(signs, finding, pair.bad_gauge)
-      .any(gap => { signs.may_cause(pair.part, finding.scene, gap) })
-  }))
+  pairs.filter(pair => findings.all(finding => may_rest(signs, pair, finding)))
 }
 
-// Asks for the cheapest new check that the suspects' signs mention, and waits for it.
+fn Player.price_of(self, check: Check) -> Int { @number_after("{check.title} $") }
+
+// Asks for a new check that the money covers, and waits for it. It takes the cheapest that all the
+// suspects' signs mention, or else that any of them does, or else the cheapest of the rest.
 fn try_a_check(edit player: Player, signs: Reader, suspects: [Faults]) {
   done = read_findings(player.screen).map(finding => finding.scene)
-  useful = Check.all.filter(check => {
-    not done.has(:check(check)) and suspects.any(pair => signs.mentions(pair.part, check))
+  player.press("n")
+  on_offer = Check.all.filter(check => {
+    not done.has(:check(check)) and player.price_of(check) <= player.number_after("Fuel $")
   })
 
-  player.press("n")
-  check = useful.min_by(check => player.number_after("{check.title} $"))
-    else panic("the notebook has no check for {suspects}")
+  check = on_offer.min_by(check => {
+    mentions = suspects.count(pair => signs.mentions(pair.part, check))
+    (mentions < suspects.size, mentions == 0, player.price_of(check))
+  }) else panic("there's no check left for {suspects}")
+
   player.press(player.key_beside(check.title))
   expect player.state.ride.check == check
   player.skip(5)
   player.press("n")
 }
 
+fn least_usual_fuel() -> Size {
+  Fare.all.map(fare => fare.fuel).min() else panic("there are fares")
+}
+
 test "the notebook's words lead to both faults in the poorest fare, for every pair and street" {
   set_time_limit(120s)
   street = each(Street.all)
-  poorest = Fare.all.map(fare => fare.fuel).min() else panic("there are fares")
+  (fuel, streets) = each((least_usual_fuel(), 3), (8, 2))
   for hidden in faults.ordinary_pairs() {
-    var player = Player.new(Ride.new(hidden, poorest, street))
-    player.skip(15)
+    var player = Player.new(Ride.new(hidden, fuel, street))
+    player.skip(5 * streets)
     player.press("n")
     signs = Reader.new(player.screen)
     var suspects = narrow(signs, player.screen, faults.ordinary_pairs())
@@ -167,37 +179,59 @@ test "each column of the notebook has what the dials showed as its scene ended, 
   }
 }
 
-// The needles at 1.00 s, 3.50 s, 4.50 s and 5.00 s of a scene.
-data Trace { scene: Scene, early: Readings, kick: Readings, late_kick: Readings, rest: Readings }
+// The needles at 1.00 s, 3.50 s, 3.75 s and 4.50 s of a scene, and where they came to rest.
+data Trace {
+  early: Readings,
+  kick: Readings,
+  after_kick: Readings,
+  late_kick: Readings,
+  rest: Finding,
+}
 
-fn needles_after(edit player: Player, keys: Str) -> Readings {
-  player.press(keys)
-  [temperature, oil, charge] = player.dials().filter_map(dial => dial.cut(' ').0.to_int())
-    else panic("can't read the dials in {player.screen}")
+fn three_readings(words: [Str]) -> Readings {
+  [temperature, oil, charge] =
+    words.filter_map(word => word.to_int()) else panic("can't read {words}")
   Readings { temperature, oil, charge }
 }
 
-// Pauses on the gauges, and looks back at the scene that has just ended.
-fn read_trace(edit player: Player) -> Trace {
-  rest = needles_after(edit player, "p")
-  late_kick = needles_after(edit player, left.repeat(2))
-  kick = needles_after(edit player, left.repeat(4))
+fn needles_after(edit player: Player, keys: Str) -> Readings {
+  player.press(keys)
+  dials = player.dials()
+  three_readings(dials.map(dial => dial.cut(' ').0))
+}
+
+// Pauses on the gauges, and looks back at a scene that has just ended, or has `ticks_left` to go.
+fn read_trace(edit player: Player, ticks_left: Size = 0) -> Trace {
+  needles = needles_after(edit player, "p")
+  dials = player.dials()
+  gaps = three_readings(dials.filter_map(dial => dial.cut('(').1?.strip_suffix(")")))
+  late_kick = needles_after(edit player, left.repeat(2 - ticks_left))
+  after_kick = needles_after(edit player, left.repeat(3))
+  kick = needles_after(edit player, left)
   early = needles_after(edit player, left.repeat(10))
   all_scenes = scenes.all_scenes()
   scene = all_scenes.first_where(scene => player.screen.contains("back: {scene.label()}, 1.00 s"))
   player.press("p")
-  Trace { scene: scene else panic("no scene has just ended"), early, kick, late_kick, rest }
+  rest = Finding { scene: scene else panic("no scene has just ended"), needles, gaps }
+  Trace { early, kick, after_kick, late_kick, rest }
 }
+
+const visible = Readings { temperature: 8, oil: 8, charge: 6 }
 
 // Whether the signs let a pair's needles kick as they did. The notebook doesn't say how soon a
 // needle settles, so this allows for one that's still 2 away.
 fn may_kick(signs: Reader, pair: Faults, trace: Trace) -> Bool {
   Gauge.all.all(gauge => {
-    kick = if gauge is :charge { signs.kick(pair.part, trace.scene) } else { 0 }
-    rest = trace.rest.on(gauge)
+    kick = if gauge is :charge { signs.kick(pair.part, trace.rest.scene) } else { 0 }
+    rest = trace.rest.needles.on(gauge)
     if gauge != pair.bad_gauge.gauge { return (trace.kick.on(gauge) - rest - kick).abs() <= 2 }
 
-    seen = if signs.is_late(pair.bad_gauge) { trace.late_kick } else { trace.kick }
+    // A needle that springs back as the kick ends isn't late.
+    is_late = signs.is_late(pair.bad_gauge)
+    rebound = trace.after_kick.on(gauge) - trace.kick.on(gauge)
+    if is_late and rebound >= visible.on(gauge) { return false }
+
+    seen = if is_late { trace.late_kick } else { trace.kick }
     for truth in gauge.low..=gauge.high {
       if not signs.may_show(pair.bad_gauge, truth, rest) { continue }
       for needle in seen.on(gauge) - 2..=seen.on(gauge) + 2 {
@@ -213,43 +247,57 @@ fn may_kick(signs: Reader, pair: Faults, trace: Trace) -> Bool {
 fn may_set_off(signs: Reader, pair: Faults, start: Readings, trace: Trace) -> Bool {
   Gauge.all.all(gauge => {
     is_late = gauge == pair.bad_gauge.gauge and signs.is_late(pair.bad_gauge)
-    (trace.rest.on(gauge) - start.on(gauge)).abs() < 8
+    (trace.rest.needles.on(gauge) - start.on(gauge)).abs() < visible.on(gauge)
       or (trace.early.on(gauge) == start.on(gauge)) == is_late
   })
 }
 
-// Watches three streets, opens the notebook, and returns it with the pairs that it leaves open.
-fn watch_three_streets(edit player: Player) -> (Reader, List<Faults>) {
+// Watches whole streets. With no money for those, it stops a tick before the free one ends.
+fn watch_streets(edit player: Player, streets: Size) -> List<Trace> {
+  if streets == 0 {
+    for _ in 1..scenes.ticks_per_scene { player.tick() }
+    return [read_trace(edit player, ticks_left: 1)]
+  }
+
   var traces = List<Trace>()
-  for _ in 0..3 {
+  for _ in 0..streets {
     player.skip(5)
     traces.push(read_trace(edit player))
   }
 
-  player.press("n")
-  signs = Reader.new(player.both_pages())
-  suspects = narrow(signs, player.screen, faults.master_pairs()).filter(pair => {
-    traces.all(seen => may_kick(signs, pair, seen))
-      and [1, 2].all(at => may_set_off(signs, pair, traces[at - 1].rest, traces[at]))
-  })
+  traces
+}
 
-  (signs, suspects)
+// The pairs that the signs leave open, after scenes that came one after another.
+fn narrow_by_traces(signs: Reader, traces: [Trace], pairs: [Faults]) -> List<Faults> {
+  var open = copy pairs
+  for at, seen in traces {
+    open.retain(pair => may_rest(signs, pair, seen.rest) and may_kick(signs, pair, seen))
+    if at > 0 {
+      open.retain(pair => may_set_off(signs, pair, traces[at - 1].rest.needles, seen))
+    }
+  }
+
+  open
 }
 
 test "the notebook and the traces lead to both faults in the poorest master's fare" {
   set_time_limit(120s)
   street = each(Street.all)
-  poorest = Fare.all.map(fare => fare.fuel).min() else panic("there are fares")
+  (fuel, streets) = each((least_usual_fuel(), 3), (11, 2), (9, 0))
   for hidden in faults.master_pairs() {
-    var player = Player.new(Ride.new(hidden, poorest, street), :master)
-    (signs, after_streets) = watch_three_streets(edit player)
-    var suspects = after_streets
+    var player = Player.new(Ride.new(hidden, fuel, street), :master)
+    var traces = watch_streets(edit player, streets)
+    player.press("n")
+    signs = Reader.new(player.both_pages())
+    var suspects = narrow(signs, player.screen, faults.master_pairs())
+    suspects = narrow_by_traces(signs, traces, suspects)
     while suspects.size > 1 {
       try_a_check(edit player, signs, suspects)
       player.press("n")
-      seen = read_trace(edit player)
+      traces.push(read_trace(edit player))
       player.press("n")
-      suspects = narrow(signs, player.screen, suspects).filter(pair => may_kick(signs, pair, seen))
+      suspects = narrow_by_traces(signs, traces, narrow(signs, player.screen, suspects))
     }
 
     expect suspects == [hidden]
