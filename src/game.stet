@@ -10,7 +10,7 @@ import ./shifts { Shift }
 // `welcome` is the help page as it opens the program, before the first shift has begun.
 pub type Page = welcome | help | dashboard | notebook
 
-// The fares of a shift, in order. Each has less fuel money than the last, in pesos.
+// The fares of a shift, in order, with their usual fuel money in pesos.
 pub table Fare | passenger: Str       | fuel: Size {
   tourists     | "Two tourists"       | 30
   bride        | "A late bride"       | 24
@@ -18,6 +18,14 @@ pub table Fare | passenger: Str       | fuel: Size {
   grandmother  | "Abuela and her hen" | 15
   student      | "A broke student"    | 12
 }
+
+const usual_bill = 4
+
+// Some master's taxis take both Idle and Engine off, so with less the player would have to guess.
+const least_master_fuel = 9
+
+// What the garage charges for a lost fare, and what that leaves for the next one.
+pub data Bill { amount: Size, next_fuel: Size }
 
 // What the player has marked in the notebook so far.
 pub data Hunch { part: Part? = none, gauge: Gauge? = none, lie: Lie? = none }
@@ -45,14 +53,14 @@ pub type Game {
   pub is_asking_to_quit: Bool = false,
 }
 
-fn draw_ride(edit rng: random.Rng, shift: Shift, fare: Fare) -> Ride {
+fn draw_ride(edit rng: random.Rng, shift: Shift, fuel: Size) -> Ride {
   pairs = match shift {
     :ordinary => faults.ordinary_pairs()
     :master => faults.master_pairs()
   }
 
   hidden = pairs[rng.below(pairs.size)]
-  Ride.new(hidden, fare.fuel, Street.all[rng.below(Street.all.size)])
+  Ride.new(hidden, fuel, Street.all[rng.below(Street.all.size)])
 }
 
 // A master's taxi always has a subtle fault, and an ordinary one never does.
@@ -67,7 +75,7 @@ pub fn Game.new(seed: u64) -> Game {
   claim result.shift == :ordinary and result.is_fairly_dealt()
 
   var rng = random.new(seed)
-  first = draw_ride(edit rng, :ordinary, :tourists)
+  first = draw_ride(edit rng, :ordinary, Fare.tourists.fuel)
   Game { rng, ride: first }
 }
 
@@ -151,6 +159,15 @@ pub fn Game.score(self) -> Score {
 
 fn Fare.next(self) -> Fare? { Fare.all.get(Int(self) + 1) }
 
+// There's a bill once a fare is lost, unless it was the last.
+pub fn Game.bill(self) -> Bill? {
+  if @ride.outcome is none or @ride.outcome == :solved { return none }
+
+  usual = (try @fare.next()).fuel
+  amount = if @shift is :master { min(usual_bill, usual - least_master_fuel) } else { usual_bill }
+  Bill { amount, next_fuel: usual - amount }
+}
+
 pub fn Game.is_shift_over(self) -> Bool { @ride.outcome is not none and @fare.next() is none }
 
 // Whether quitting now would throw a shift away.
@@ -167,11 +184,16 @@ pub spec fn Game.differs_only_in_asking(self, other: Game) -> Bool {
 
 // Once a ride is over, moves on to the next fare, or after the last one, to an ordinary shift.
 pub fn Game.take_next_fare(edit self) {
-  // A ride can't be walked away from, and the next starts with all of its money and no marks.
+  // A ride can't be walked away from, and the next starts with no marks.
   claim if old @ride.outcome is none {
     identical(self, old self)
   } else {
-    @ride.outcome is none and @ride.fuel == @fare.fuel and @hunch == Hunch {} and @is_driving()
+    @ride.outcome is none and @hunch == Hunch {} and @is_driving()
+  }
+
+  // It's short of its usual money by exactly the bill, and by nothing if there was none.
+  claim if old @ride.outcome is not none {
+    @ride.fuel == @fare.fuel - ((old self).bill()?.amount else 0)
   }
 
   claim if old @ride.outcome is not none { @is_fairly_dealt() and @marker is none }
@@ -183,9 +205,9 @@ pub fn Game.take_next_fare(edit self) {
   if @ride.outcome is none { return }
 
   if @fare.next() is some(next) {
-    @start_fare(@shift, next, @score())
+    @start_fare(@shift, next, @bill()?.next_fuel else next.fuel, @score())
   } else {
-    @start_fare(:ordinary, :tourists, Score {})
+    @start_shift(:ordinary)
   }
 }
 
@@ -204,14 +226,18 @@ pub fn Game.start_master_shift(edit self) {
       and @is_driving()
   }
 
-  if not @is_in_shift() { @start_fare(:master, :tourists, Score {}) }
+  if not @is_in_shift() { @start_shift(:master) }
 }
 
-fn Game.start_fare(edit self, shift: Shift, fare: Fare, earlier_score: Score) {
+fn Game.start_shift(edit self, shift: Shift) {
+  @start_fare(shift, :tourists, Fare.tourists.fuel, Score {})
+}
+
+fn Game.start_fare(edit self, shift: Shift, fare: Fare, fuel: Size, earlier_score: Score) {
   @shift = shift
   @fare = fare
   @earlier_score = earlier_score
-  @ride = draw_ride(edit @rng, shift, fare)
+  @ride = draw_ride(edit @rng, shift, fuel)
   @hunch = Hunch {}
   @is_notebook_turned = false
   @page = :dashboard

@@ -20,7 +20,7 @@ fn Game.win(edit self) { @ride.diagnose(hidden_faults(self)) }
 
 test "a shift is five fares, and the money left in the solved ones is the tips" {
   var game = Game.new(1)
-  for fuel in [30, 24, 19, 15, 12] {
+  for fuel in [30, 24, 19, 15 - 4, 12] {
     game.take_next_fare()  // This does nothing in the first fare, which isn't over.
     expect game.ride.fuel == fuel and game.hunch == Hunch {} and not game.is_shift_over()
     game.hunch.part = :dynamo
@@ -32,7 +32,7 @@ test "a shift is five fares, and the money left in the solved ones is the tips" 
     }
   }
 
-  expect game.is_shift_over() and game.score() == Score { solved: 4, tips: 26 + 20 + 11 + 8 }
+  expect game.is_shift_over() and game.score() == Score { solved: 4, tips: 26 + 20 + 7 + 8 }
   game.take_next_fare()
   expect game.fare == :tourists and game.score() == Score {}
 }

@@ -74,33 +74,40 @@ test "a shift's taxis look the same but for their readings, and wholly so if the
   }
 }
 
-// A game for each of a shift's pairs, at the start of `fare` on `street`, with no fare solved. They
-// come from seeds, so they have whatever the deal may have learned about their faults.
-fn deal_every_pair(shift: Shift, fare: Fare, street: Street) -> List<Game> {
-  pairs = pairs_in(shift)
-  var dealt = Map<Faults, Game>(), seed: u64 = 0
-  while dealt.size < pairs.size {
-    var state = Game.new(seed)
-    if shift is :master { state.start_master_shift() } else { state.page = :dashboard }
-    while state.fare != fare {
-      state.ride.diagnose(if game.hidden_faults(state) == pairs[0] { pairs[1] } else { pairs[0] })
-      state.take_next_fare()
+// A game at the start of `fare`, with all the earlier fares solved or all lost. It comes from a
+// seed, so it has whatever the deal may have learned about its faults.
+fn deal(seed: u64, shift: Shift, fare: Fare, were_solved: Bool) -> Game {
+  var state = Game.new(seed)
+  if shift is :master { state.start_master_shift() } else { state.page = :dashboard }
+  while state.fare != fare {
+    var named = game.hidden_faults(state)
+    if not were_solved {
+      named.part = if named.part is :dynamo { :radiator } else { :dynamo }
     }
 
-    if state.ride.street == street { dealt[game.hidden_faults(state)] = state }
+    state.ride.diagnose(named)
+    state.take_next_fare()
+  }
+
+  state
+}
+
+// A seed for each of a shift's pairs, which deals it in `fare` on `street`.
+fn seeds_for_every_pair(shift: Shift, fare: Fare, street: Street) -> List<u64> {
+  wanted = pairs_in(shift).size
+  var seeds = Map<Faults, u64>(), seed: u64 = 0
+  while seeds.size < wanted {
+    state = deal(seed, shift, fare, were_solved: false)
+    if state.ride.street == street { seeds[game.hidden_faults(state)] = seed }
     seed += 1
   }
 
-  dealt.values()
+  seeds.values()
 }
 
-test "no page gives a fault away, in any fare and at any amount of money" {
-  set_time_limit(120s)
-  shift = each(Shift.all)
-  fare = each(Fare.all)
-  keys = each("", "p", "p{up}", "l", "h", "i", "e", "r", "n", "n5ou", "n\t9cw", "?", "q")
-  var games = deal_every_pair(shift, fare, Street.all[Int(fare)])
-  for fuel in reverse 0..fare.fuel + 1 {
+// Compares the screens that `keys` lead to at the start of each street, until `least` is left.
+fn compare_down_to(least: Size, take games: List<Game>, keys: Str) {
+  for fuel in reverse least..games[0].ride.fuel + 1 {
     expect games.all(state => state.ride.fuel == fuel and state.ride.outcome is none)
     var players = games.map(state => Player.of(state))
     for edit player in players { player.session.send_keys(keys) }
@@ -110,6 +117,21 @@ test "no page gives a fault away, in any fare and at any amount of money" {
       for _ in 0..scenes.ticks_per_scene { state.ride.tick() }
     }
   }
+}
+
+test "no page gives a fault away, in any fare and at any amount of money" {
+  set_time_limit(120s)
+  shift = each(Shift.all)
+  fare = each(Fare.all)
+  keys = each("", "p", "p{up}", "l", "h", "i", "e", "r", "n", "n5ou", "n\t9cw", "?", "q")
+  seeds = seeds_for_every_pair(shift, fare, Street.all[Int(fare)])
+  billed = seeds.map(seed => deal(seed, shift, fare, were_solved: false))
+
+  // The amounts that a bill takes away are reached by solving the earlier fares.
+  unbilled = seeds.map(seed => deal(seed, shift, fare, were_solved: true))
+  expect unbilled[0].ride.fuel == fare.fuel
+  compare_down_to(billed[0].ride.fuel + 1, unbilled, keys)
+  compare_down_to(0, billed, keys)
 }
 
 test "at $15, the driver says no more of a clogged radiator than of a tired oil pump" {

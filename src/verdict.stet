@@ -43,6 +43,11 @@ pub fn show(state: Game, outcome: Outcome) {
     score = state.score()
     summary = "{score.solved} of {Fare.all.size}, and ${score.tips} in tips"
     ui.label(" Shift over: {summary}. {reputation(score.solved)}", style: style.key)
+  } else if state.bill() is some(bill) {
+    ui.label(
+      " The garage's bill is ${bill.amount}. The next fare starts with ${bill.next_fuel}.",
+      style: style.key,
+    )
   } else {
     ui.label("")
   }

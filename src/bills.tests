@@ -1,0 +1,158 @@
+// A lost fare brings a garage bill, which comes out of the next fare's money.
+import ./game
+import ./player { Player, up }
+
+// Starts a shift of seed 9, whose ordinary fares are won by 1tu, 2tu, 8ou, 6od and 2ts.
+fn starting_with(key: Str) -> Player {
+  var player = Player.with_seed(9)
+  player.press(key)
+  player
+}
+
+fn Player.name(edit self, marks: Str) { @press("n{marks}\r") }
+fn Player.fuel(self) -> Int { @number_after("Fuel $") }
+
+// The verdict's last line.
+fn Player.under_the_donor(self) -> Text {
+  lines = @screen.lines()
+  expect lines[3].starts_with(" That gauge was borrowed from")
+  lines[4].trim()
+}
+
+fn bill(amount: Int, next_fuel: Int) -> Text {
+  "The garage's bill is ${amount}. The next fare starts with ${next_fuel}."
+}
+
+test "a diagnosis that's partly right costs the next fare $4, and the one after it nothing" {
+  var player = starting_with("\r")
+  player.name("2tu")
+  expect player.screen.contains("Right gauge, wrong part.") and player.fuel() == 30
+  expect player.under_the_donor() == "The garage's bill is $4. The next fare starts with $20."
+  player.press("f")
+  expect player.screen.contains("Fare 2/5: A late bride") and player.fuel() == 20
+  expect player.screen.count("█") == 10 and player.screen.count("▌") == 0
+
+  player.press("r")
+  expect player.fuel() == 14
+  player.name("2tu")
+  expect player.screen.contains("Both right!") and player.screen.contains("Solved 1  Tips $14")
+  expect player.under_the_donor() == ""
+  player.press("f")
+  expect player.fuel() == 19
+}
+
+test "running out of fuel brings one bill, which stays through looking back and the other pages" {
+  var player = starting_with("\r")
+  for _ in 0..5 {
+    player.press("r")
+    player.wait(5)
+  }
+
+  player.wait(5)
+  expect player.screen.contains("Out of fuel.") and player.under_the_donor() == bill(4, 20)
+  for keys in [up, "nn", "?\r", "qn"] {
+    player.press(keys)
+    expect player.screen.contains("Looking back: ") and player.under_the_donor() == bill(4, 20)
+  }
+
+  player.press("f")
+  expect player.screen.contains("Fare 2/5") and player.fuel() == 20
+}
+
+test "bills don't add up, and a fare can start with more than the one before it" {
+  var player = starting_with("\r")
+  for next_fuel in [20, 15, 11] {
+    player.name("3cb")
+    expect player.under_the_donor() == bill(4, next_fuel)
+    player.press("f")
+    expect player.fuel() == next_fuel
+  }
+
+  player.name("6od")
+  expect player.screen.contains("Solved 1  Tips $11") and player.under_the_donor() == ""
+  player.press("f")
+  expect player.fuel() == 12
+}
+
+test "the fifth fare brings no bill, and either new shift starts with $30" {
+  var player = starting_with("\r")
+  for (marks, fuel) in [("1tu", 30), ("2tu", 24), ("8ou", 19), ("6od", 15)] {
+    expect player.fuel() == fuel
+    player.name(marks)
+    player.press("f")
+  }
+
+  player.name("3cb")
+  expect player.under_the_donor().starts_with("Shift over: 4 of 5, and $88 in tips.")
+  expect not player.screen.contains("bill")
+  player.press(each("f", "m"))
+  expect player.screen.contains(" 1/5: Two tourists") and player.fuel() == 30
+}
+
+test "a master gets a bill too, and it leaves the tips alone" {
+  var player = starting_with("m")
+  player.name("2cg")
+  expect player.screen.contains("Solved 1  Tips $30")
+  player.press("f")
+  expect player.fuel() == 24
+  player.name("9og")
+  expect player.screen.contains("Right gauge, wrong part.")
+  expect player.under_the_donor() == bill(4, 15)
+  player.press("f")
+  expect player.screen.contains("Master 3/5: A trumpeter") and player.fuel() == 15
+  expect player.screen.contains("Solved 1  Tips $30")
+  player.name("9ob")
+  expect player.screen.contains("Solved 2  Tips $45")
+}
+
+test "the bill before a master's fifth fare leaves the $9 that its checks can take" {
+  (start, amount, next_fuel) = each(("\r", 4, 8), ("m", 3, 9))
+  var player = starting_with(start)
+  player.press("n3cb\rf".repeat(3))
+  expect player.fuel() == 11
+  player.name("3cb")
+  expect player.under_the_donor() == bill(amount, next_fuel)
+  player.press("f")
+  expect player.screen.contains(" 5/5: A broke student") and player.fuel() == next_fuel
+}
+
+type Ending = solved | mistaken | stranded
+
+fn Player.end_fare(edit self, ending: Ending) {
+  match ending {
+    :solved => {
+      @press("n")
+      @mark(game.hidden_faults(@state))
+      @press("\r")
+    }
+    :mistaken => @name("3cb")
+    :stranded => @skip(5 * (@fuel() + 1))
+  }
+}
+
+test "however five fares end, each starts as its verdict said, with its own taxi and the tips" {
+  start = each("\r", "m")
+  var player = starting_with(start), unbilled = starting_with(start), tips = 0
+  for usual in [24, 19, 15, 12, 30] {
+    expect game.hidden_faults(player.state) == game.hidden_faults(unbilled.state)
+    expect player.state.ride.street == unbilled.state.ride.street
+    ending = each(Ending.all)
+    if ending is :solved { tips += player.fuel() }
+    player.end_fare(ending)
+    expect player.number_after("Tips $") == tips
+
+    var amount = 0
+    if ending is :solved or usual == 30 {
+      expect not player.screen.contains("bill")
+    } else {
+      amount = if start == "m" and usual == 12 { 3 } else { 4 }
+      expect player.under_the_donor() == bill(amount, usual - amount)
+    }
+
+    player.press("f")
+    expect player.fuel() == usual - amount
+    expect player.number_after("Tips $") == if usual == 30 { 0 } else { tips }
+    unbilled.end_fare(:solved)
+    unbilled.press("f")
+  }
+}
