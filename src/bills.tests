@@ -156,3 +156,12 @@ test "however five fares end, each starts as its verdict said, with its own taxi
     unbilled.press("f")
   }
 }
+
+test "the help page gives the bill, and its last line still fits" {
+  var player = starting_with(each("", "\r?", "m?"))
+  expect player.screen.contains(
+    "A garage bill of up to $4 comes out of the next fare's fuel money."
+  )
+  expect player.screen.lines()[21].ends_with("at the fifth verdict.")
+  expect player.screen.lines()[23].starts_with("enter ride")
+}

@@ -7,7 +7,7 @@ const story =
     + "One part is failing. One borrowed gauge lies, always in the same way. "
     + "Name both faults before the fare's fuel money runs out."
 
-const steps: [(Str, Str); 6] = [
+const steps: [(Str, Str); 7] = [
   (
     "Watch",
     "The taxi drives itself, for $1 a street. Each needle's trace runs beside a dotted one from a healthy taxi.",
@@ -24,6 +24,7 @@ const steps: [(Str, Str); 6] = [
     "Name",
     "Your notebook has the readings and the signs of every fault. The taxi waits while you read it. You get one try, and keep the change.",
   ),
+  ("Lose", "A garage bill of up to $4 comes out of the next fare's fuel money."),
   (
     "Look back",
     "In a pause or after a verdict, ← and → move a marker along the traces by 0.25 s, and ↑ and ↓ by 5 s. The dials show that moment.",
