@@ -161,6 +161,11 @@ fn Fare.next(self) -> Fare? { Fare.all.get(Int(self) + 1) }
 
 // There's a bill once a fare is lost, unless it was the last.
 pub fn Game.bill(self) -> Bill? {
+  claim (result is not none) == (@ride.outcome is some(:mistaken(_) | :stranded) and Int(@fare) < 4)
+  claim if result is some(bill) {
+    bill.amount == if @shift == :master and @fare == :grandmother { 3 } else { 4 }
+  }
+
   if @ride.outcome is none or @ride.outcome == :solved { return none }
 
   usual = (try @fare.next()).fuel
@@ -196,10 +201,18 @@ pub fn Game.take_next_fare(edit self) {
     @ride.fuel == @fare.fuel - ((old self).bill()?.amount else 0)
   }
 
+  claim if (old self).bill() is some(bill) { @ride.fuel == bill.next_fuel }
+  claim if old @ride.outcome is not none { Int(@fare) == (Int(old @fare) + 1) % 5 }
+
+  // No run of losses leaves a fare with less than solving.tests finds to be enough.
+  claim if old @ride.outcome is not none {
+    @ride.fuel >= if @shift == :master { 9 } else { 8 }
+  }
+
   claim if old @ride.outcome is not none { @is_fairly_dealt() and @marker is none }
   claim @shift == if (old self).is_shift_over() { Shift.ordinary } else { old @shift }
 
-  // The score is carried on, until the shift is over.
+  // The score is carried on, whatever the bill, until the shift is over.
   claim @score() == if (old self).is_shift_over() { Score {} } else { (old self).score() }
 
   if @ride.outcome is none { return }
