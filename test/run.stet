@@ -1,4 +1,4 @@
-// Plays a shift of the built program, PROGRAM, and starts a master's, on a terminal of its own.
+// Plays a shift of the built program, PROGRAM, and most of a master's, on a terminal of its own.
 import exec
 import net
 import settings
@@ -47,6 +47,14 @@ fn main() {
   wait_for(terminal, edit screen, "m master's shift")
   terminal.add("m".bytes)
   wait_for(terminal, edit screen, "Master 1/5")
+
+  // A master's taxi always has a new fault, so this guess always loses.
+  terminal.add("n1tu\r".bytes)
+  wait_for(terminal, edit screen, "The garage's bill is $4. The next fare starts with $20.")
+  terminal.add("fn1tu\r".repeat(3).bytes)
+  wait_for(terminal, edit screen, "The garage's bill is $3. The next fare starts with $9.")
+  terminal.add("fp".bytes)
+  wait_for(terminal, edit screen, "Fuel $9 ")
   terminal.add("n\tg".bytes)
   wait_for(terminal, edit screen, "▸g lags")
   terminal.add("q".bytes)
