@@ -59,8 +59,10 @@ sure.
 | Arrows | In a pause or after a verdict, look back: Left and Right by 0.25 s, Up and Down by 5 s |
 | `q` | Quits. During a shift it asks first: `y` ends it, and `n` or Esc goes back |
 
-A shift is five fares, whose money falls from $30 to $12. When you're right, you keep what's left as
-a tip. After each fare, the dotted traces change to show what the engine really did.
+A shift is five fares, whose usual money falls from $30 to $12. When you're right, you keep what's
+left as a tip. When you're wrong or run out of fuel, a garage bill of $4 comes out of the shift's next
+fare, and the verdict says so. After each fare, the dotted traces change to show what the engine
+really did.
 
 Looking back moves a marker along the traces, and the dials show that moment. The fuel, the prices and
 the notebook stay in the present. Driving on, a check, a diagnosis or a new fare takes you back there.
@@ -79,6 +81,7 @@ street and check lasts five seconds, and has a *kick* at 3.25 s and 3.50 s.
 
 That makes 180 pairs, and a master's fare has one of the 84 with a new fault. Its notebook has two
 pages, which Tab turns. The money and the scoring are the same, but a fare can take two checks.
+Those can cost $9, so the bill before the fifth fare is only $3.
 
 ## What's proved
 
@@ -91,8 +94,12 @@ pages, which Tab turns. The money and the scoring are the same, but a fare can t
 - **Checks.** A check starts exactly when the ride is going, no other check is running and the money
   covers it. It takes just its price, and runs for its whole length with no more fuel going, unless a
   diagnosis ends the ride. A check that's refused changes nothing.
-- **Money.** Each fare starts with all of its money. Each street after the first costs $1, and driving
-  takes nothing else. Driving ends a ride exactly when a street ends at $0, and never wins it.
+- **Money.** Each street after the first costs $1, and driving takes nothing else. Driving ends a ride
+  exactly when a street ends at $0, and never wins it.
+- **Bills.** There's a bill exactly when one of the first four fares is lost. It's $4, or $3 before a
+  master's fifth fare. Each fare starts with its usual money less just that bill, and never with less
+  than $8, or $9 for a master. The tips carry on unchanged to the shift's next fare. That the verdict
+  shows the bill, and that those amounts are enough, are only tested.
 - **Winning.** A diagnosis with all three marks ends a ride that's still going, and wins exactly when
   all three are right. With fewer marks, or after the end, it leaves the ride as it was. Only a win
   adds to the score, and its tip is the money that was left.
@@ -130,6 +137,9 @@ don't cover a new public field, or what src/game.stet learns as it deals. Those 
 - **Looking back on the screen.** In all 180 taxis, on one route, the dials read as they did at the
   time. In one taxi, the marker and the scrolled charts are read back dot by dot, in three windows.
 - **The prices on the screen.** Each check is offered and charged as shown, at every amount up to $30.
+- **The bill on the screen.** In both shifts of one seed, five fares are solved, mistaken or run dry
+  in all 243 ways. Each verdict gives the right bill or none, the next header has the money that it
+  promised, and the tips and the taxis are unchanged.
 - **Quitting.** `q` asks on every page of a shift, and ends the program at once outside one. No ASCII
   key but Ctrl-C ends a shift unasked, and only `y`, `n` and Esc answer. That's tried with Alt and
   pasted too. The answers work in windows down to 0 by 0.
@@ -140,8 +150,8 @@ don't cover a new public field, or what src/game.stet learns as it deals. Those 
   asking for each check, in the notebook with no marks and on each of its pages with three, on the
   help page and at "End the shift?".
   - Those screens are 80 by 24, at the start of a street, on one route for each fare, with no check
-    bought and no fare solved before. The middle and the end of a check are compared only in the
-    first fare, near the end of its money.
+    bought. The earlier fares were all lost, or all solved for the amounts that a bill takes away.
+    The middle and the end of a check are compared only in the first fare, near the end of its money.
   - The rows with the dials, charts or findings are compared only between taxis whose needles agree,
     so a giveaway drawn in those rows could pass these tests.
 - **The deal.** Any of a shift's pairs can turn up in any of its fares, and on any first street.
@@ -150,7 +160,9 @@ don't cover a new public field, or what src/game.stet learns as it deals. Those 
 - **How each part and each lie moves the needles, and that the notebook's signs say so.**
   src/reader.tests says what each phrase means, and those meanings were written by hand. It takes a
   check that the notebook doesn't mention for a part to be like the road.
-- **That the poorest fare is enough.** A player who has only the screen solves all 180 pairs on $12,
-  from every street, without guessing. That player reads numbers exactly and makes no slips. In a
-  master's fare it looks back for kicks and lateness, and can need the last peso.
+- **That the poorest fare is enough.** A player who has only the screen solves all 180 pairs from
+  every street, without guessing. On $12 it first watches three streets. After a bill, it watches two
+  on an ordinary $8 or a master's $11, and on a master's $9 it stops before the free one ends. That
+  player reads numbers exactly, makes no slips and can need the last peso. In a master's fare it looks
+  back for kicks and lateness. That $8 is too little for a master is tried on generated routes.
 - The clock, the pauses, small windows and the terminal. The scenery is barely tested.
