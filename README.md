@@ -85,46 +85,50 @@ Those can cost $9, so the bill before the fifth fare is only $3.
 
 ## What's proved
 
-- **Patterns.** Any two of the 96 ordinary pairs rest at least 8 °C, 8 psi or 6 A apart in some check.
-  Telling all 180 apart is only tested. In all 180, a street or a check that runs to its end leaves
-  the needles on its pair's resting pattern, whatever came before it, and even if one of them lags.
-- **Gauges.** Swapping one bad gauge for another changes nothing in the engine, its history or the
-  fuel, at the start of a ride, as it's driven or in a check. The two good gauges show the truth, the
-  bad one distorts every tick by the same rule, and no reading goes off its dial.
-- **Checks.** A check starts exactly when the ride is going, no other check is running and the money
-  covers it. It takes just its price, and runs for its whole length with no more fuel going, unless a
-  diagnosis ends the ride. A check that's refused changes nothing.
+- **Patterns.** A street or a check that runs to its end always leaves a pair's needles in the same
+  place, whatever came before it. That holds for all 180 pairs. Any two of the 96 ordinary ones end
+  some check at least 8 °C, 8 psi or 6 A apart. Telling all 180 apart is only tested.
+- **Gauges.** Swapping one bad gauge for another changes nothing in the engine or the fuel. The two
+  good gauges show the truth, the bad one follows the same rule all through the ride, and no reading
+  goes off its dial. That each lie does what the notebook says is only tested.
+- **Checks.** A check that you ask for starts exactly when the ride is going, no other check is running
+  and the money covers it. It takes just its price, and burns no more fuel as it runs. Only a
+  diagnosis can cut it short. A check that's refused changes nothing.
 - **Money.** Each street after the first costs $1, and driving takes nothing else. Driving ends a ride
   exactly when a street ends at $0, and never wins it.
 - **Bills.** There's a bill exactly when one of the first four fares is lost. It's $4, or $3 before a
   master's fifth fare. Each fare starts with its usual money less just that bill, and never with less
-  than $8, or $9 for a master. The tips carry on unchanged to the shift's next fare. That the verdict
-  shows the bill, and that those amounts are enough, are only tested.
+  than $8, or $9 for a master. The tips carry on unchanged to the shift's next fare. That the money
+  is enough to solve the fare is only tested.
 - **Winning.** A diagnosis with all three marks ends a ride that's still going, and wins exactly when
   all three are right. With fewer marks, or after the end, it leaves the ride as it was. Only a win
   adds to the score, and its tip is the money that was left.
-- **No giveaways.** Take two taxis that start on the same street with the same money, and are asked
-  for the same checks at the same ticks. As long as their needles have agreed and the ride is going,
-  so do their dotted lines, findings, money, streets and the checks on offer, whatever their faults.
-- **Going back.** While the game asks "End the shift?", no key and no wait changes anything in it but
-  whether it's still asking. A shift counts as under way except on the opening help page and after
-  the fifth verdict. That `q` asks then, and changes nothing itself, is only tested.
+- **No giveaways.** Take two taxis with different faults, which start on the same street with the same
+  money, and get the same checks at the same times. Until their needles differ or a ride ends, they
+  have the same dotted traces, notebook readings, money, streets and checks on offer. That nothing
+  else on the screen gives a fault away is only tested.
+- **Quitting.** While the game asks "End the shift?", the shift stays just as it was, whatever you
+  press and however long you wait.
 - **Looking back.** Moving the marker changes nothing else in the game, and it can't move unless the
-  taxi is paused or the ride is over. Each tick adds the needles' present readings to the traces, and
-  no later tick, check or diagnosis changes them. That the screen shows the marked one is only tested.
-- **Shifts.** A master's fare is always dealt a new fault, and an ordinary one never is. A master's
-  shift starts from the first fare with no score, and can't start while a shift is under way.
+  taxi is paused or the ride is over. Each tick, which is a quarter of a second, adds the needles'
+  readings to the traces, and no later driving, check or diagnosis changes them.
+- **Shifts.** A master's taxi always has at least one of the four new faults, and an ordinary one never
+  does. A master's shift starts from the first fare with no score. It can start only from the opening
+  page, or after the fifth verdict. That the opening page can't come back in mid-shift isn't proved.
 
-Apart from "Going back", the proofs stop at the rules, in src/game.stet and src/ride.stet and what
-they call. None is about which key does what, or about what's drawn. "No giveaways" covers just the
-things that it lists. Starting, driving, checking and diagnosing a `Ride` are proved never to panic.
-The other proofs are about calls that return.
+These proofs are about the rules. Which key does what is only tested, even for `q`, `y` and `n`. So is
+all that's drawn, such as the prices, the bill and the moment that you look back at. The proofs also
+take the checks' prices and the fares' usual money from the code, so just the tests hold those to the
+amounts on this page.
 
-The compiler also holds the code to the limits in package.stet, which say which module may start,
-drive, check or diagnose a ride, and that only the verdict may ask for its answer. Beyond those,
-other modules may call only the functions of src/ride.stet that "No giveaways" covers. So a page that
-uses a new one, such as `is_steaming`, doesn't compile, however seldom it would show. The limits
-don't cover a new public field, or what src/game.stet learns as it deals. Those are left to the tests.
+Starting a ride, driving it, asking for a check and judging a diagnosis are proved never to crash. The
+other proofs hold as long as the code doesn't crash or hang.
+
+The compiler also guards against giveaways, by the limits in package.stet. They say which module may
+start, drive, check or diagnose a ride, and that only the verdict may ask for its answer. A page that
+asks a ride anything else, beyond what "No giveaways" covers, doesn't compile. But the limits don't
+stop a leak through a new public field, through what src/game.stet learns as it deals, or through a
+copy of the game, on which the notebook could try your marks before you give them.
 
 ## What's only tested
 
