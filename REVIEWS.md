@@ -42,3 +42,32 @@ program, and the tests weren't run on them.
   limits in package.stet allow that.
 - `?` opens the opening page, so that `m` throws a shift away. `n` at "End the shift?" quits.
 - A lagging gauge tells the truth, Rev it costs $7, and the second fare's usual money is $25.
+
+## 2027-01-08, at 5c1cf2c: a second review, and no bug found
+
+Tried in the built program, where the first review didn't look:
+- All 180 pairs on one route with all five checks, which cut streets short in a kick, just after one,
+  and a tick from either end. All 160 moments of each were read back, before the verdict and after.
+  The needles were the same both times, and the marker was always in view. Each part's engine was the
+  same behind all 18 bad gauges. Every lie and kick followed the notebook's words, by a model that
+  doesn't use the engine's tables.
+- The ticket's six cases, which all came out as written.
+- Four signals and a closed terminal: on the opening page, on the road, in a check, in a pause, in the
+  notebook and at "End the shift?". Each ended the program, and each signal put the terminal back.
+- tmux, `bg` and `fg`, starting in the background, and SIGSTOP for 20 s, which burned no fuel.
+  `NO_COLOR`, four other values of `TERM`, the C locale, the arrows' other encoding and capitals.
+
+### For the owner to decide
+
+No rule forbids these, so they aren't counted as bugs. The first review's two questions still stand.
+
+1. **"Both wrong" is said to a player who picked the right gauge.** With `--seed 9`, press Enter,
+   `n2td` and Enter. That names the temperature gauge, with the wrong lie and the wrong part. The
+   verdict is "Both wrong.", above "… the temperature gauge reads high." With `n2tu` it's "Right gauge,
+   wrong part." The fare is rightly lost either way. Should the words give credit for the gauge?
+2. **The taxi drives on behind a frozen screen.** In an $8 fifth fare, I stopped the terminal's output
+   for a minute with `tcflow`, to stand in for a terminal that hangs. It came back at "Out of fuel."
+   A player can't cause that by Ctrl-S, which is ignored. Should the taxi wait, as it does in a small
+   window?
+3. **The keypad's Enter can do nothing.** tmux sends it as a line feed (`tmux send-keys KPEnter`), and
+   the game ignores that, so the opening page stays. The main Enter works. Should both count?
