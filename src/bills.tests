@@ -23,6 +23,8 @@ fn bill(amount: Int, next_fuel: Int) -> Text {
   "The garage's bill is ${amount}. The next fare starts with ${next_fuel}."
 }
 
+const let_off = "The garage lets you off. The next fare starts with $12."
+
 test "a diagnosis that's partly right costs the next fare $4, and the one after it nothing" {
   var player = starting_with("\r")
   player.name("2tu")
@@ -114,6 +116,60 @@ test "the bill before a master's fifth fare leaves the $9 that its checks can ta
   expect player.under_the_donor() == bill(amount, next_fuel)
   player.press("f")
   expect player.screen.contains(" 5/5: A broke student") and player.fuel() == next_fuel
+}
+
+// Starts a shift and loses a fare for each of `lines`, which are what the verdicts say of the bill.
+// It stays at the last verdict.
+fn after_losing(seed: u64, start: Str, lines: [Text]) -> Player {
+  var player = Player.with_seed(seed)
+  player.press(start)
+  for line in lines {
+    player.press("f")
+    player.name("3cb")
+    expect player.under_the_donor() == line
+  }
+
+  player
+}
+
+// Takes the next fare, watches three streets and then buys each of `checks`, with the last peso.
+fn Player.watch_and_buy(edit self, fuel_after_streets: Int, checks: Str) {
+  @press("f")
+  @wait(3 * 5)
+  expect @fuel() == fuel_after_streets
+  for key in checks.chars {
+    @press("{key}")
+    expect @state.ride.check is not none
+    @wait(5)
+  }
+
+  expect @fuel() == 0
+}
+
+test "the garage lets a master off before the fifth fare, which pays for Idle and Engine off" {
+  var player = after_losing(24, "m", [bill(4, 20), bill(4, 15), bill(3, 12), let_off])
+  player.press(up)
+  expect player.under_the_donor() == let_off
+  player.watch_and_buy(9, "ie")
+  player.name("0od")
+  expect player.screen.contains("Both right!")
+  expect player.screen.contains("Shift over: 1 of 5, and $0 in tips.")
+}
+
+test "a master's fourth fare pays for three streets, Idle and Engine off, even after a bill" {
+  var player = after_losing(69, "m", [bill(4, 20), bill(4, 15), bill(3, 12)])
+  player.watch_and_buy(9, "ie")
+  player.name("0od")
+  expect player.screen.contains("Both right!") and not player.screen.contains("garage")
+  player.press("f")
+  expect player.screen.contains("Master 5/5") and player.fuel() == 12
+}
+
+test "an ordinary fifth fare pays for three streets and Rev it, even after a bill" {
+  var player = after_losing(56, "\r", [bill(4, 20), bill(4, 15), bill(4, 11), bill(3, 9)])
+  player.watch_and_buy(6, "r")
+  player.name("7od")
+  expect player.screen.contains("Both right!")
 }
 
 type Ending = solved | mistaken | stranded
