@@ -4,7 +4,7 @@ import ./engine { Part }
 import ./faults { Faults }
 import ./gauges { BadGauge, Gauge, Lie }
 import ./ride { Ride, Sample }
-import ./scenes { Street }
+import ./scenes { Check, Street }
 import ./shifts { Shift }
 
 // `welcome` is the help page as it opens the program, before the first shift has begun.
@@ -204,9 +204,13 @@ pub fn Game.take_next_fare(edit self) {
   claim if (old self).bill() is some(bill) { @ride.fuel == bill.next_fuel }
   claim if old @ride.outcome is not none { Int(@fare) == (Int(old @fare) + 1) % 5 }
 
-  // No run of losses leaves a fare with less than solving.tests finds to be enough.
+  // No run of losses leaves too little for three streets, and then the dearest checks that
+  // solving.tests finds a taxi to need.
   claim if old @ride.outcome is not none {
-    @ride.fuel >= if @shift == :master { 9 } else { 8 }
+    @ride.fuel >= 3 + match @shift {
+      :ordinary => Check.rev.cost
+      :master => Check.idle.cost + Check.engine_off.cost
+    }
   }
 
   claim if old @ride.outcome is not none { @is_fairly_dealt() and @marker is none }

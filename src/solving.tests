@@ -1,8 +1,8 @@
-// Every fare has enough money to find both faults without guessing, for a player who has nothing
-// but the screen.
+// Every fare has enough money to watch three streets and then find both faults without guessing,
+// for a player who has nothing but the screen.
 import ./engine { Part }
 import ./faults { Faults }
-import ./game { Fare }
+import ./game { Fare, Game }
 import ./gauges { BadGauge, Gauge, Readings }
 import ./player { Player, left }
 import ./reader { Reader }
@@ -94,17 +94,37 @@ fn try_a_check(edit player: Player, signs: Reader, suspects: [Faults]) {
   player.press("n")
 }
 
-fn least_usual_fuel() -> Size {
-  Fare.all.map(fare => fare.fuel).min() else panic("there are fares")
+// The least money that this fare or a later one starts with, whichever are won and lost.
+fn least_fuel_from(state: Game) -> Size {
+  var least = state.ride.fuel
+  for is_won in [true, false] {
+    var next = copy state
+    if is_won { next.ride.diagnose(game.hidden_faults(state)) }
+    while next.ride.outcome is none { next.ride.tick() }
+    if next.is_shift_over() { continue }
+
+    next.take_next_fare()
+    least = min(least, least_fuel_from(next))
+  }
+
+  least
+}
+
+// The least that a shift's fares start with, with no bill and with any.
+fn poorest_fares(shift: Shift) -> List<Size> {
+  var state = Game.new(1)
+  if shift is :master { state.start_master_shift() }
+  least_usual = Fare.all.map(fare => fare.fuel).min() else panic("there are fares")
+  Set.of([least_usual, least_fuel_from(state)]).keys()
 }
 
 test "the notebook's words lead to both faults in the poorest fare, for every pair and street" {
   set_time_limit(120s)
   street = each(Street.all)
-  (fuel, streets) = each((least_usual_fuel(), 3), (8, 2))
+  fuel = each(poorest_fares(:ordinary))
   for hidden in faults.ordinary_pairs() {
     var player = Player.new(Ride.new(hidden, fuel, street))
-    player.skip(5 * streets)
+    player.skip(3 * 5)
     player.press("n")
     signs = Reader.new(player.screen)
     var suspects = narrow(signs, player.screen, faults.ordinary_pairs())
@@ -200,12 +220,12 @@ fn needles_after(edit player: Player, keys: Str) -> Readings {
   three_readings(dials.map(dial => dial.cut(' ').0))
 }
 
-// Pauses on the gauges, and looks back at a scene that has just ended, or has `ticks_left` to go.
-fn read_trace(edit player: Player, ticks_left: Size = 0) -> Trace {
+// Pauses on the gauges, and looks back at a scene that has just ended.
+fn read_trace(edit player: Player) -> Trace {
   needles = needles_after(edit player, "p")
   dials = player.dials()
   gaps = three_readings(dials.filter_map(dial => dial.cut('(').1?.strip_suffix(")")))
-  late_kick = needles_after(edit player, left.repeat(2 - ticks_left))
+  late_kick = needles_after(edit player, left.repeat(2))
   after_kick = needles_after(edit player, left.repeat(3))
   kick = needles_after(edit player, left)
   early = needles_after(edit player, left.repeat(10))
@@ -252,15 +272,9 @@ fn may_set_off(signs: Reader, pair: Faults, start: Readings, trace: Trace) -> Bo
   })
 }
 
-// Watches whole streets. With no money for those, it stops a tick before the free one ends.
-fn watch_streets(edit player: Player, streets: Size) -> List<Trace> {
-  if streets == 0 {
-    for _ in 1..scenes.ticks_per_scene { player.tick() }
-    return [read_trace(edit player, ticks_left: 1)]
-  }
-
+fn watch_three_streets(edit player: Player) -> List<Trace> {
   var traces = List<Trace>()
-  for _ in 0..streets {
+  for _ in 0..3 {
     player.skip(5)
     traces.push(read_trace(edit player))
   }
@@ -284,10 +298,10 @@ fn narrow_by_traces(signs: Reader, traces: [Trace], pairs: [Faults]) -> List<Fau
 test "the notebook and the traces lead to both faults in the poorest master's fare" {
   set_time_limit(120s)
   street = each(Street.all)
-  (fuel, streets) = each((least_usual_fuel(), 3), (11, 2), (9, 0))
+  fuel = each(poorest_fares(:master))
   for hidden in faults.master_pairs() {
     var player = Player.new(Ride.new(hidden, fuel, street), :master)
-    var traces = watch_streets(edit player, streets)
+    var traces = watch_three_streets(edit player)
     player.press("n")
     signs = Reader.new(player.both_pages())
     var suspects = narrow(signs, player.screen, faults.master_pairs())
