@@ -1,18 +1,15 @@
 # Notes
 
 ## Open questions
-- **Is a bill of $3 right before the master's fifth fare?** The garage's bill is meant to be $4, but
-  that would leave $8, and break rule 5: some master's taxis take both Idle ($4) and Engine off ($5).
-  So that one bill is $3, and leaves $9. That's enough, but only for a player who asks for a check
-  before the free street ends. A bill of $1 would pay for two whole streets, and no bill for three.
+None.
 
 ## Rules that must always hold
 1. No two of the 180 pairs look the same: after any street, some check sets them visibly apart.
 2. A bad gauge changes only its own reading, and never the engine.
 3. A check costs exactly the fuel that was shown beforehand, and one that's refused costs nothing.
 4. I win if I name both faults before the fuel runs out, and in no other way.
-5. Every fare of either shift has enough money to find both faults without guessing, from what's on
-   the screen, even after a garage bill.
+5. In every fare of either shift, even after a bill, I can watch three whole streets and still pay for
+   the checks that find both faults without guessing, from what's on the screen.
 6. Until the fare is over, in either shift, the screen tells me nothing about the faults but what
    the needles have shown.
 7. During a shift, no key but Ctrl-C ends the program without asking.
@@ -47,9 +44,9 @@
   engine shows. Without those, its signs would leave a guess or rule out the true pair.
 - Each fare draws its pair afresh, from the ordinary shift's 96 or the master's 84. Nothing is saved
   between runs.
-- Any lost fare but the fifth brings a bill, which comes off just the next fare's usual money. Bills
-  don't add up, and what was left in the lost fare doesn't pay them. So a fare can start with as much
-  as the one before it, or more.
+- A bill comes off just the next fare's usual money, and the fifth fare brings none. Bills don't add
+  up, and what was left in the lost fare doesn't pay them. So a fare can start with as much as the one
+  before it, or more.
 - After the fifth fare, `m` works where `f` does: on the verdict, and not in the notebook or the help.
 - A lagging gauge's first reading is the one on its dial as the fare opens, even if a check starts at
   once. Its second is one of the taxi's, so it doesn't catch up in a pause.

@@ -61,8 +61,8 @@ sure.
 
 A shift is five fares, whose usual money falls from $30 to $12. When you're right, you keep what's
 left as a tip. When you're wrong or run out of fuel, a garage bill of $4 comes out of the shift's next
-fare, and the verdict says so. After each fare, the dotted traces change to show what the engine
-really did.
+fare, and the verdict says so. A bill never takes a fare below $9, so the one before the fifth is $3.
+After each fare, the dotted traces change to show what the engine really did.
 
 Looking back moves a marker along the traces, and the dials show that moment. The fuel, the prices and
 the notebook stay in the present. Driving on, a check, a diagnosis or a new fare takes you back there.
@@ -81,7 +81,8 @@ street and check lasts five seconds, and has a *kick* at 3.25 s and 3.50 s.
 
 That makes 180 pairs, and a master's fare has one of the 84 with a new fault. Its notebook has two
 pages, which Tab turns. The money and the scoring are the same, but a fare can take two checks.
-Those can cost $9, so the bill before the fifth fare is only $3.
+Those can cost $9 on top of three streets, so a bill never takes a master below $12. It's $3 before
+the fourth fare, and before the fifth the garage lets you off.
 
 ## What's proved
 
@@ -96,10 +97,11 @@ Those can cost $9, so the bill before the fifth fare is only $3.
   diagnosis can cut it short. A check that's refused changes nothing.
 - **Money.** Each street after the first costs $1, and driving takes nothing else. Driving ends a ride
   exactly when a street ends at $0, and never wins it.
-- **Bills.** There's a bill exactly when one of the first four fares is lost. It's $4, or $3 before a
-  master's fifth fare. Each fare starts with its usual money less just that bill, and never with less
-  than $8, or $9 for a master. The tips carry on unchanged to the shift's next fare. That the money
-  is enough to solve the fare is only tested.
+- **Bills.** There's a bill exactly when one of the first four fares is lost. It's $4, but $3 before an
+  ordinary fifth fare or a master's fourth, and nothing before a master's fifth. Each fare starts with
+  its usual money less just that bill. What a bill leaves always covers three streets and Rev it, or
+  for a master, three streets, Idle and Engine off. The tips carry on unchanged to the shift's next
+  fare. That those checks are enough to solve the fare is only tested.
 - **Winning.** A diagnosis with all three marks ends a ride that's still going, and wins exactly when
   all three are right. With fewer marks, or after the end, it leaves the ride as it was. Only a win
   adds to the score, and its tip is the money that was left.
@@ -165,8 +167,8 @@ copy of the game, on which the notebook could try your marks before you give the
   src/reader.tests says what each phrase means, and those meanings were written by hand. It takes a
   check that the notebook doesn't mention for a part to be like the road.
 - **That the poorest fare is enough.** A player who has only the screen solves all 180 pairs from
-  every street, without guessing. On $12 it first watches three streets. After a bill, it watches two
-  on an ordinary $8 or a master's $11, and on a master's $9 it stops before the free one ends. That
+  every street, without guessing, after it has watched three whole streets. It does so on $12, and on
+  the least that any run of wins and losses leaves, which is $9, or $12 for a master. That
   player reads numbers exactly, makes no slips and can need the last peso. In a master's fare it looks
   back for kicks and lateness. That $8 is too little for a master is tried on generated routes.
 - The clock, the pauses, small windows and the terminal. The scenery is barely tested.

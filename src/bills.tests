@@ -107,15 +107,16 @@ test "a master gets a bill too, and it leaves the tips alone" {
   expect player.screen.contains("Solved 2  Tips $45")
 }
 
-test "the bill before a master's fifth fare leaves the $9 that its checks can take" {
-  (start, amount, next_fuel) = each(("\r", 4, 8), ("m", 3, 9))
+test "the bill before the fifth fare leaves $9, or a master's $12" {
+  (start, fourth_fuel, line, fifth_fuel) =
+    each(("\r", 11, bill(3, 9), 9), ("m", 12, "{let_off}", 12))
   var player = starting_with(start)
   player.press("n3cb\rf".repeat(3))
-  expect player.fuel() == 11
+  expect player.fuel() == fourth_fuel
   player.name("3cb")
-  expect player.under_the_donor() == bill(amount, next_fuel)
+  expect player.under_the_donor() == line
   player.press("f")
-  expect player.screen.contains(" 5/5: A broke student") and player.fuel() == next_fuel
+  expect player.screen.contains(" 5/5: A broke student") and player.fuel() == fifth_fuel
 }
 
 // Starts a shift and loses a fare for each of `lines`, which are what the verdicts say of the bill.
@@ -187,9 +188,9 @@ fn Player.end_fare(edit self, ending: Ending) {
 }
 
 test "however five fares end, each starts as its verdict said, with its own taxi and the tips" {
-  start = each("\r", "m")
+  (start, amounts) = each(("\r", [4, 4, 4, 3]), ("m", [4, 4, 3, 0]))
   var player = starting_with(start), unbilled = starting_with(start), tips = 0
-  for usual in [24, 19, 15, 12, 30] {
+  for at, usual in [24, 19, 15, 12, 30] {
     expect game.hidden_faults(player.state) == game.hidden_faults(unbilled.state)
     expect player.state.ride.street == unbilled.state.ride.street
     ending = each(Ending.all)
@@ -199,10 +200,11 @@ test "however five fares end, each starts as its verdict said, with its own taxi
 
     var amount = 0
     if ending is :solved or usual == 30 {
-      expect not player.screen.contains("bill")
+      expect not player.screen.contains("bill") and not player.screen.contains("garage")
     } else {
-      amount = if start == "m" and usual == 12 { 3 } else { 4 }
-      expect player.under_the_donor() == bill(amount, usual - amount)
+      amount = amounts[at]
+      expect player.under_the_donor()
+        == if amount == 0 { let_off } else { bill(amount, usual - amount) }
     }
 
     player.press("f")

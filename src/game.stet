@@ -21,10 +21,14 @@ pub table Fare | passenger: Str       | fuel: Size {
 
 const usual_bill = 4
 
-// Some master's taxis take both Idle and Engine off, so with less the player would have to guess.
-const least_master_fuel = 9
+// A bill leaves enough for three streets and then Rev it, or for a master, Idle and Engine off.
+// With less, some taxis would leave the player guessing.
+table least_fuel(shift: Shift) -> Size {
+  :ordinary => 9
+  :master   => 12
+}
 
-// What the garage charges for a lost fare, and what that leaves for the next one.
+// What the garage charges for a lost fare, which may be nothing, and what that leaves for the next.
 pub data Bill { amount: Size, next_fuel: Size }
 
 // What the player has marked in the notebook so far.
@@ -163,13 +167,17 @@ fn Fare.next(self) -> Fare? { Fare.all.get(Int(self) + 1) }
 pub fn Game.bill(self) -> Bill? {
   claim (result is not none) == (@ride.outcome is some(:mistaken(_) | :stranded) and Int(@fare) < 4)
   claim if result is some(bill) {
-    bill.amount == if @shift == :master and @fare == :grandmother { 3 } else { 4 }
+    bill.amount == match (@shift, @fare) {
+      (:ordinary, :grandmother) | (:master, :trumpeter) => 3
+      (:master, :grandmother) => 0
+      else => 4
+    }
   }
 
   if @ride.outcome is none or @ride.outcome == :solved { return none }
 
   usual = (try @fare.next()).fuel
-  amount = if @shift is :master { min(usual_bill, usual - least_master_fuel) } else { usual_bill }
+  amount = min(usual_bill, usual - least_fuel(@shift))
   Bill { amount, next_fuel: usual - amount }
 }
 
@@ -207,10 +215,11 @@ pub fn Game.take_next_fare(edit self) {
   // No run of losses leaves too little for three streets, and then the dearest checks that
   // solving.tests finds a taxi to need.
   claim if old @ride.outcome is not none {
-    @ride.fuel >= 3 + match @shift {
-      :ordinary => Check.rev.cost
-      :master => Check.idle.cost + Check.engine_off.cost
-    }
+    @ride.fuel
+      >= 3 + match @shift {
+        :ordinary => Check.rev.cost
+        :master => Check.idle.cost + Check.engine_off.cost
+      }
   }
 
   claim if old @ride.outcome is not none { @is_fairly_dealt() and @marker is none }

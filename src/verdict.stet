@@ -1,7 +1,7 @@
 // What the player is told when a ride is over.
 import extra/term_ui as ui
 import ./faults { Faults }
-import ./game { Fare, Game }
+import ./game { Bill, Fare, Game }
 import ./gauges { Gauge }
 import ./ride { Outcome }
 import ./style
@@ -21,6 +21,10 @@ fn headline(outcome: Outcome, answer: Faults) -> Str {
     :mistaken(named) if named.bad_gauge == answer.bad_gauge => "Right gauge, wrong part."
     :mistaken(_) => "Both wrong. “Ay, mi madre. And you call yourself a mechanic?”"
   }
+}
+
+fn charge(bill: Bill) -> Text {
+  if bill.amount == 0 { "The garage lets you off." } else { "The garage's bill is ${bill.amount}." }
 }
 
 table reputation(solved: Int) -> Str {
@@ -44,10 +48,7 @@ pub fn show(state: Game, outcome: Outcome) {
     summary = "{score.solved} of {Fare.all.size}, and ${score.tips} in tips"
     ui.label(" Shift over: {summary}. {reputation(score.solved)}", style: style.key)
   } else if state.bill() is some(bill) {
-    ui.label(
-      " The garage's bill is ${bill.amount}. The next fare starts with ${bill.next_fuel}.",
-      style: style.key,
-    )
+    ui.label(" {charge(bill)} The next fare starts with ${bill.next_fuel}.", style: style.key)
   } else {
     ui.label("")
   }

@@ -51,10 +51,13 @@ fn main() {
   // A master's taxi always has a new fault, so this guess always loses.
   terminal.add("n1tu\r".bytes)
   wait_for(terminal, edit screen, "The garage's bill is $4. The next fare starts with $20.")
-  terminal.add("fn1tu\r".repeat(3).bytes)
-  wait_for(terminal, edit screen, "The garage's bill is $3. The next fare starts with $9.")
+  terminal.add("fn1tu\r".repeat(2).bytes)
+  wait_for(terminal, edit screen, "The garage's bill is $3. The next fare starts with $12.")
+  terminal.add("fn1tu\r".bytes)
+  wait_for(terminal, edit screen, "The garage lets you off. The next fare starts with $12.")
   terminal.add("fp".bytes)
-  wait_for(terminal, edit screen, "Fuel $9 ")
+  wait_for(terminal, edit screen, "Master 5/5")
+  wait_for(terminal, edit screen, "Fuel $12 ")
   terminal.add("n\tg".bytes)
   wait_for(terminal, edit screen, "▸g lags")
   terminal.add("q".bytes)
