@@ -159,3 +159,31 @@ fn third_notebook(seed: u64, part: Part) -> List<List<Run>> {
 test "the trumpeter's empty notebook is the same for a clogged radiator and a slack fan belt" {
   expect third_notebook(11, :radiator) == third_notebook(9, :fan_belt)
 }
+
+test "seed 9's notebook looks like seed 1's, whichever of the two taxis is marked" {
+  marks = each("1tu", "6ob", "1", "t", "u")
+  [first, second] = [9, 1].map(seed => {
+    var player = Player.with_seed(u64(seed))
+    player.press("\rn{marks}")
+    expect player.screen.count("▸") == marks.size
+    player.styled_screen()
+  }) else panic("there are two")
+
+  expect first == second
+}
+
+test "after two different checks, right marks are read back as they are in another taxi" {
+  [first, second] = [9, 1].map(seed => {
+    var player = Player.with_seed(u64(seed))
+    for keys in ["\rl", "h"] {
+      player.press(keys)
+      player.wait(5)
+    }
+
+    player.press("n6ob")
+    expect player.screen.contains("Tired oil pump, and the oil gauge is backwards?")
+    player.styled_screen()
+  }) else panic("there are two")
+
+  expect first[5..] == second[5..]  // The findings are above these rows.
+}
