@@ -78,6 +78,9 @@ pub fn Game.new(seed: u64) -> Game {
   claim result.ride.fuel == result.fare.fuel and result.ride.outcome is none
   claim result.shift == :ordinary and result.is_fairly_dealt()
 
+  // The deal leaves no note of the faults outside the ride, where a page could read it.
+  claim identical(result, Game { rng: result.rng, ride: result.ride })
+
   var rng = random.new(seed)
   first = draw_ride(edit rng, :ordinary, Fare.tourists.fuel)
   Game { rng, ride: first }
@@ -260,6 +263,18 @@ fn Game.start_shift(edit self, shift: Shift) {
 }
 
 fn Game.start_fare(edit self, shift: Shift, fare: Fare, fuel: Size, earlier_score: Score) {
+  // As in `new`, the deal leaves no note of the faults outside the ride.
+  spec is_asking_to_quit = old @is_asking_to_quit
+  claim identical(self, Game {
+    rng: @rng,
+    ride: @ride,
+    shift,
+    fare,
+    earlier_score,
+    page: :dashboard,
+    is_asking_to_quit,
+  })
+
   @shift = shift
   @fare = fare
   @earlier_score = earlier_score

@@ -4,6 +4,7 @@ import ./dashboard
 import ./game { Game }
 import ./help
 import ./notebook
+import ./ride { Ride }
 import ./style
 
 const tick_time = 250ms
@@ -14,6 +15,12 @@ const quit_question = "End the shift?"
 pub fn show(edit state: Game) {
   // While it asks, no key and no tick changes anything but whether it's still asking.
   claim if old state.is_asking_to_quit { state.differs_only_in_asking(old state) }
+
+  // No page can try the marks on a copy of the game: once they've been judged, the fare is over.
+  claim if Ride.diagnose called { state.ride.outcome is not none }
+
+  // Nor can it drive a copy on to the verdict.
+  claim Ride.tick.calls.size <= 1
 
   if state.is_asking_to_quit { ask_to_quit(edit state) } else { play(edit state) }
 }
