@@ -11,7 +11,7 @@ None.
 5. In every fare of either shift, even after a bill, I can watch three whole streets and still pay for
    the checks that find both faults without guessing, from what's on the screen.
 6. Until the fare is over, in either shift, the screen tells me nothing about the faults but what
-   the needles have shown.
+   the needles have shown. So beyond that, nothing on it depends on whether my marks are right.
 7. During a shift, no key but Ctrl-C ends the program without asking.
 8. If I ask to quit and then go back, nothing has changed, whatever else I pressed and however long
    I took.

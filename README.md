@@ -109,6 +109,9 @@ the fourth fare, and before the fifth the garage lets you off.
   money, and get the same checks at the same times. Until their needles differ or a ride ends, they
   have the same dotted traces, notebook readings, money, streets and checks on offer. That nothing
   else on the screen gives a fault away is only tested.
+- **No trying the marks.** No page can have your marks judged, even on a copy of the game, without
+  ending your fare. That holds whatever you've marked or bought. A page can't drive a copy by more
+  than a tick each time it's drawn, and dealing a taxi leaves no note of its faults for a page to read.
 - **Quitting.** While the game asks "End the shift?", the shift stays just as it was, whatever you
   press and however long you wait.
 - **Looking back.** Moving the marker changes nothing else in the game, and it can't move unless the
@@ -128,9 +131,9 @@ other proofs hold as long as the code doesn't crash or hang.
 
 The compiler also guards against giveaways, by the limits in package.stet. They say which module may
 start, drive, check or diagnose a ride, and that only the verdict may ask for its answer. A page that
-asks a ride anything else, beyond what "No giveaways" covers, doesn't compile. But the limits don't
-stop a leak through a new public field, through what src/game.stet learns as it deals, or through a
-copy of the game, on which the notebook could try your marks before you give them.
+asks a ride anything else, beyond what "No giveaways" covers, doesn't compile. But neither the
+limits nor the proofs stop a page from reading the faults if a ride is given a public field for them.
+Only the tests look for that.
 
 ## What's only tested
 
@@ -159,7 +162,14 @@ copy of the game, on which the notebook could try your marks before you give the
     bought. The earlier fares were all lost, or all solved for the amounts that a bill takes away.
     The middle and the end of a check are compared only in the first fare, near the end of its money.
   - The rows with the dials, charts or findings are compared only between taxis whose needles agree,
-    so a giveaway drawn in those rows could pass these tests.
+    so a giveaway drawn in those rows could pass these tests, unless it depends on the marks.
+- **That no page lets on whether your marks are right.** In words and colors, the dials, charts and
+  findings look as they do with no marks. All else looks as it does with the same marks in a taxi whose
+  part, gauge and lie are different. Those screens are 80 by 24.
+  - The notebook is tried in the first fare with each of the 180 pairs marked right, after each of the
+    32 sets of checks.
+  - Every page is tried for each pair in each fare, on one drawn route of streets and checks. The marks
+    are all right, and then a drawn mix of right, wrong and missing ones.
 - **The deal.** Any of a shift's pairs can turn up in any of its fares, and on any first street.
 - **The instruments.** In all 96 ordinary taxis, each dial and chart is read back dot by dot and
   compared with its own gauge, and the notebook's findings are compared with the dials.

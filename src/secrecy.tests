@@ -1,4 +1,5 @@
 // Until the fare is over, the screen tells nothing about the faults but what the needles show.
+import random
 import extra/tui { Run }
 import ./engine { Part }
 import ./faults { Faults }
@@ -6,7 +7,7 @@ import ./game { Fare, Game }
 import ./gauges { Readings }
 import ./player { Player, left, up }
 import ./ride { Ride }
-import ./scenes { Street }
+import ./scenes { Check, Street }
 import ./shifts { Shift }
 
 // The rows that show readings: the dials and traces, and the notebook's findings once there are
@@ -186,4 +187,94 @@ test "after two different checks, right marks are read back as they are in anoth
   }) else panic("there are two")
 
   expect first[5..] == second[5..]  // The findings are above these rows.
+}
+
+// The keys that mark the failing part, the lying gauge and its lie.
+fn right_marks(state: Game) -> List<Text> {
+  pair = game.hidden_faults(state)
+  [
+    "{"1234567890".char_list()[Int(pair.part)]}",
+    "{"toc".char_list()[Int(pair.bad_gauge.gauge)]}",
+    "{"udsbwg".char_list()[Int(pair.bad_gauge.lie)]}",
+  ]
+}
+
+// A game, and one on the same route whose part, gauge and lie are all different.
+type Opposites { state: Game, other: Game }
+
+// These have each of a shift's pairs in turn.
+fn deal_opposites(shift: Shift, fare: Fare) -> List<Opposites> {
+  seeds = seeds_for_every_pair(shift, fare, Street.all[Int(fare)])
+  games = seeds.map(seed => deal(seed, shift, fare, were_solved: false))
+  games.map(state => {
+    marks = right_marks(state)
+    other = games.first_where(other => not right_marks(other).any(key => marks.has(key)))
+    Opposites { state, other: other else panic("each pair has an opposite") }
+  })
+}
+
+// Asks for any check that's on offer, and drives for `ticks`, or until the fare is about to end.
+fn Opposites.drive(edit self, check: Check?, ticks: Int) {
+  if check is some(wanted) and @state.ride.refusal(wanted) is none {
+    @state.ride.request(wanted)
+    @other.ride.request(wanted)
+  }
+
+  for _ in 0..ticks {
+    if @state.ride.fuel == 0 and @state.ride.ticks == scenes.ticks_per_scene - 1 { return }
+    @state.ride.tick()
+    @other.ride.tick()
+  }
+}
+
+// Opens the notebook, makes `marks`, and goes on to each of `pages` by its keys. The readings have
+// to look as they do with no marks, and all else as it does with those marks in the other taxi.
+fn Opposites.compare(self, marks: [Text], pages: [Str]) {
+  var marked = Player.of(@state), unmarked = Player.of(@state), other = Player.of(@other)
+  marked.session.send_keys("n" + marks.join(""))
+  other.session.send_keys("n" + marks.join(""))
+  unmarked.session.send_keys("n")
+  for keys in pages {
+    (readings, rest) = (unmarked.screen_after(keys), other.screen_after(keys))
+    for row, runs in marked.screen_after(keys) {
+      expect runs == if shows_readings(marked, row) { readings[row] } else { rest[row] }
+    }
+  }
+
+  expect marked.state.ride.outcome is none
+}
+
+fn Player.screen_after(edit self, keys: Str) -> List<List<Run>> {
+  @session.send_keys(keys)
+  @styled_screen()
+}
+
+test "the notebook doesn't let on that any pair is marked right, after any set of checks" {
+  set_time_limit(120s)
+  shift = each(Shift.all)
+  bought = Check.all.filter(_ => each(false, true))
+  pages: List<Str> = if shift is :master { ["", "\t"] } else { [""] }
+  var dealt = deal_opposites(shift, :tourists)
+  for edit taxis in dealt {
+    for check in bought { taxis.drive(check, scenes.ticks_per_scene) }
+    taxis.compare(right_marks(taxis.state), pages)
+  }
+}
+
+test "no page lets on which marks are right, for any pair in any fare, on drawn routes" {
+  set_time_limit(120s)
+  fare = each(Fare.all)
+  var dealt = deal_opposites(each(Shift.all), fare), rng = random.new(u64(Int(fare)))
+  for edit taxis in dealt {
+    for _ in 0..rng.below(7) {
+      taxis.drive(Check.all.get(rng.below(Check.all.size + 1)), rng.below(60))
+    }
+
+    // In the mixed marks, each of the three is right, wrong or left out.
+    (right, wrong) = (right_marks(taxis.state), right_marks(taxis.other))
+    mixed = [0, 1, 2].map(at => [right[at], wrong[at], ""][rng.below(3)])
+    check_key = ["l", "h", "i", "e", "r"][rng.below(5)]
+    pages = ["", "\t", "n", check_key, "p", up, "?", "q"]
+    for marks in [right, mixed] { taxis.compare(marks, pages) }
+  }
 }
