@@ -168,6 +168,7 @@ test "a master's fourth fare pays for three streets, Idle and Engine off, even a
 
 test "an ordinary fifth fare pays for three streets and Rev it, even after a bill" {
   var player = after_losing(56, "\r", [bill(4, 20), bill(4, 15), bill(4, 11), bill(3, 9)])
+  expect player.screen.contains("Right gauge, but wrong lie and wrong part.")
   player.watch_and_buy(6, "r")
   player.name("7od")
   expect player.screen.contains("Both right!")

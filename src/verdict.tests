@@ -1,0 +1,22 @@
+import ./player { Player }
+
+const only_the_gauge = "Right gauge, but wrong lie and wrong part."
+const only_the_part = "Right part, but not what's wrong with the gauges."
+const both_wrong = "Both wrong. “Ay, mi madre. And you call yourself a mechanic?”"
+
+// The first taxi of seed 9 is 1tu, or a master's 2cg.
+test "the right gauge gets its credit with the wrong lie and part, and the fare is still lost" {
+  (start, marks, expected) = each(
+    ("\r", "2td", only_the_gauge),
+    ("\r", "2tu", "Right gauge, wrong part."),
+    ("\r", "1td", only_the_part),
+    ("\r", "2ou", both_wrong),
+    ("m", "1cw", only_the_gauge),
+  )
+  var player = Player.with_seed(9)
+  player.press("{start}n{marks}\r")
+  lines = player.screen.lines()
+  expect lines[1].trim() == expected
+  expect lines[4].trim() == "The garage's bill is $4. The next fare starts with $20."
+  expect player.number_after("Solved ") == 0
+}
