@@ -20,3 +20,24 @@ test "the right gauge gets its credit with the wrong lie and part, and the fare 
   expect lines[4].trim() == "The garage's bill is $4. The next fare starts with $20."
   expect player.number_after("Solved ") == 0
 }
+
+table fair_headline(has_part: Bool, has_gauge: Bool, has_lie: Bool) -> Str {
+  true  | _     | _     => only_the_part
+  false | true  | true  => "Right gauge, wrong part."
+  false | true  | false => only_the_gauge
+  false | false | _     => both_wrong
+}
+
+test "any wrong diagnosis of any taxi gets credit for the part or the gauge that it named" {
+  pairs = faults.all_pairs()
+  for answer in pairs {
+    for named in pairs.filter(pair => pair != answer) {
+      has_part = named.part == answer.part
+      has_gauge = named.bad_gauge.gauge == answer.bad_gauge.gauge
+      has_lie = named.bad_gauge.lie == answer.bad_gauge.lie
+      words = headline(:mistaken(named), answer)
+      expect words.contains("Both wrong") == not (has_part or has_gauge)
+      expect words == fair_headline(has_part, has_gauge, has_lie)
+    }
+  }
+}
