@@ -19,6 +19,7 @@ None.
 10. A fare starts short of its usual money by exactly the bill that the last verdict showed, and by
     nothing if it showed none.
 11. A bill never touches the tips that I've earned.
+12. A verdict says "Both wrong." only when I named neither the failing part nor the lying gauge.
 
 ## Other rules
 - The first street of a fare is free, and each later one is paid for as the taxi turns into it. So
@@ -30,6 +31,8 @@ None.
 - No fuel is burned in the notebook, on the help page, in a pause or in a window that's too small.
   A check that starts ends a pause, and one that's refused doesn't.
 - A diagnosis can be given during a check, whose price isn't returned.
+- A diagnosis with the right gauge, but the wrong lie and part, gets "Right gauge, but wrong lie and
+  wrong part." It loses the fare like any other wrong one.
 - Once a fare is over, the notebook takes no marks. In place of the line that asks for them, or that
   reads them back, it says how the fare ended and that `n` shows the verdict.
 - `q` asks "End the shift?" in place of any page, and the taxi waits. `y` ends the program with status

@@ -140,6 +140,8 @@ Only the tests look for that.
 - **The keys.** All 180 pairs are won by the keys that the notebook prints. For eight ordinary ones,
   every diagnosis with one wrong mark is tried, and loses. A key that's pasted or held with Alt does
   nothing.
+- **The verdict's headline** is checked for every wrong diagnosis of all 180 taxis. It says "Both
+  wrong." just when you named neither the part nor the gauge.
 - **That all 180 pairs differ.** For any two, some check has a moment at which they're at least 8 °C,
   8 psi or 6 A apart. That's tried after each of the nine streets, and at each tick of the next.
 - **Kicks, twitches and lags** are compared with a slow model, in generated taxis on generated routes.

@@ -19,6 +19,8 @@ fn headline(outcome: Outcome, answer: Faults) -> Str {
     :mistaken(named) if named.part == answer.part =>
       "Right part, but not what's wrong with the gauges."
     :mistaken(named) if named.bad_gauge == answer.bad_gauge => "Right gauge, wrong part."
+    :mistaken(named) if named.bad_gauge.gauge == answer.bad_gauge.gauge =>
+      "Right gauge, but wrong lie and wrong part."
     :mistaken(_) => "Both wrong. “Ay, mi madre. And you call yourself a mechanic?”"
   }
 }
