@@ -92,7 +92,7 @@ test "on every page, a key that's pasted or pressed with Alt does nothing" {
   run_as_written()
   to_page = each("", "\r", "\rn5ou", "\rn5ou\r", "\rq", "mn5ou")
   expected = screen_after([to_page, ""])
-  for key in "lhiernpfmqy?1234567890tocudsbwg\t\r".chars {
+  for key in "lhiernpfmqy?1234567890tocudsbwg\t\r\n".chars {
     (with_alt, pasted) = ("\x1b{key}", "\x1b[200~{key}\x1b[201~")
     expect screen_after([to_page, with_alt]) == expected
     expect screen_after([to_page, pasted]) == expected
@@ -102,4 +102,21 @@ test "on every page, a key that's pasted or pressed with Alt does nothing" {
 test "Esc by itself leaves the help page and the notebook" {
   run_as_written()
   expect screen_after([each("", "\rn"), "\x1b"]).contains("Fuel $30")
+}
+
+test "a line feed, which is the keypad's Enter under tmux, rides and gives a diagnosis" {
+  run_as_written()
+  var presses: List<Str> = []
+  for (keys, words) in [
+    ("\n", "Fare 1/5"),
+    ("?", "OLD TAXI TEST DRIVE"),
+    ("\n", "Fare 1/5"),
+    ("q\n", "End the shift?"),
+    ("nn1tu", "say so"),
+    ("\x1b[200~\n\x1b[201~", "say so"),
+    ("\n", "Both right!"),
+  ] {
+    presses.push(keys)
+    expect screen_after(presses).contains(words)
+  }
 }
