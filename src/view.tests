@@ -243,3 +243,26 @@ test "the help page explains the master's shift and looking back, and all of it 
   expect player.screen.contains("move a marker") and player.screen.contains("In a master's shift")
   expect player.screen.contains("at the fifth verdict.") and not player.screen.contains("…")
 }
+
+fn expect_line_feed_to_be_enter(state: Game) {
+  var by_enter = Player.of(state), by_line_feed = Player.of(state)
+  by_enter.press("\r")
+  by_line_feed.press("\n")
+  expect game.are_same(by_line_feed.state, by_enter.state)
+  expect by_line_feed.styled_screen() == by_enter.styled_screen()
+  expect by_line_feed.session.has_quit() == by_enter.session.has_quit()
+}
+
+test "a line feed does just what Enter does, on every page and wherever a key leads from one" {
+  var player = Player.with_seed(9)
+  start = each("", "\r", "m")
+  to_page = each("", "p", "h", "?", "q", "n", "n1t", "n1tu", "n\t2cg", "n1tu\r", "n1tu\rn")
+  player.press(start + "n1tu\rf".repeat(each(0, 4)) + to_page)
+  expect_line_feed_to_be_enter(player.state)
+  for event in player.session.active_events() {
+    var further = Player.of(player.state)
+    further.session.send_event(event)
+    further.press("")
+    expect_line_feed_to_be_enter(further.state)
+  }
+}
