@@ -55,6 +55,7 @@ sure.
 | Enter | In the notebook, gives your diagnosis. You get one try |
 | `f` | After the verdict, takes the next fare |
 | `m` | On the opening page and at the fifth verdict, starts a master's shift |
+| Ctrl-J | Does whatever Enter does. It's what tmux sends for the keypad's Enter |
 | `p` `?` | Pause and help |
 | Arrows | In a pause or after a verdict, look back: Left and Right by 0.25 s, Up and Down by 5 s |
 | `q` | Quits. During a shift it asks first: `y` ends it, and `n` or Esc goes back |
@@ -139,7 +140,7 @@ Only the tests look for that.
 
 - **The keys.** All 180 pairs are won by the keys that the notebook prints. For eight ordinary ones,
   every diagnosis with one wrong mark is tried, and loses. A key that's pasted or held with Alt does
-  nothing.
+  nothing. A line feed does just what Enter does, on every page.
 - **The verdict's headline** is checked for every wrong diagnosis of all 180 taxis. It says "Both
   wrong." just when you named neither the part nor the gauge.
 - **That all 180 pairs differ.** For any two, some check has a moment at which they're at least 8 °C,

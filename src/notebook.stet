@@ -6,6 +6,7 @@ import ./engine { Part }
 import ./game { Game, Hunch }
 import ./gauges { Gauge, Lie }
 import ./instruments
+import ./keys
 import ./ride { Outcome, Ride }
 import ./scenes
 import ./shifts { Shift }
@@ -229,7 +230,7 @@ fn take_diagnosis(edit state: Game) {
 
   if state.hunch.as_faults() is some(named) {
     ui.label(" {named.part.title}, and {named.bad_gauge.description()}?", style: style.key)
-    if ui.is_pressed(:enter, help: "say so (you get one try)") { state.diagnose() }
+    if keys.is_enter_pressed(help: "say so (you get one try)") { state.diagnose() }
   } else {
     ui.label(" Mark a part, a gauge and its lie by their keys.", style: style.faint)
   }

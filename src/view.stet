@@ -3,6 +3,7 @@ import extra/term_ui as ui
 import ./dashboard
 import ./game { Game }
 import ./help
+import ./keys
 import ./notebook
 import ./ride { Ride }
 import ./style
@@ -68,7 +69,7 @@ fn show_page(edit state: Game) {
   match state.page {
     :welcome | :help => {
       help.show()
-      if ui.is_pressed(:enter, help: "ride") or ui.is_pressed(:escape) { state.page = :dashboard }
+      if keys.is_enter_pressed(help: "ride") or ui.is_pressed(:escape) { state.page = :dashboard }
       if state.page is :welcome { offer_master_shift(edit state) }
     }
     :dashboard => {

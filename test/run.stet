@@ -49,7 +49,7 @@ fn main() {
   wait_for(terminal, edit screen, "Master 1/5")
 
   // A master's taxi always has a new fault, so this guess always loses.
-  terminal.add("n1tu\r".bytes)
+  terminal.add("n1tu\n".bytes)  // A line feed counts as Enter.
   wait_for(terminal, edit screen, "The garage's bill is $4. The next fare starts with $20.")
   terminal.add("fn1tu\r".repeat(2).bytes)
   wait_for(terminal, edit screen, "The garage's bill is $3. The next fare starts with $12.")
