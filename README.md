@@ -39,6 +39,8 @@ It needs a terminal of at least 80 by 24, with a font that has Braille character
     tmp/main             # a new shift
     tmp/main --seed 9    # the same taxis each time
 
+If the terminal hangs and stops taking output, the taxi drives on unseen, and can run out of fuel.
+
 ## Playing
 
 The taxi drives itself, for $1 a street. Each needle's trace runs beside a dotted one from a healthy
