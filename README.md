@@ -104,7 +104,7 @@ the fourth fare, and before the fifth the garage lets you off.
   ordinary fifth fare or a master's fourth, and nothing before a master's fifth. Each fare starts with
   its usual money less just that bill. What a bill leaves always covers three streets and Rev it, or
   for a master, three streets, Idle and Engine off. The tips carry on unchanged to the shift's next
-  fare. That those checks are enough to solve the fare is only tested.
+  fare. That this much money is enough to solve the fare is only tested.
 - **Winning.** A diagnosis with all three marks ends a ride that's still going, and wins exactly when
   all three are right. With fewer marks, or after the end, it leaves the ride as it was. Only a win
   adds to the score, and its tip is the money that was left.
@@ -114,7 +114,8 @@ the fourth fare, and before the fifth the garage lets you off.
   else on the screen gives a fault away is only tested.
 - **No trying the marks.** No page can have your marks judged, even on a copy of the game, without
   ending your fare. That holds whatever you've marked or bought. A page can't drive a copy by more
-  than a tick each time it's drawn, and dealing a taxi leaves no note of its faults for a page to read.
+  than a tick each time it's drawn. Dealing a taxi leaves no trace of its faults, but in the ride and
+  in the deal's random numbers.
 - **Quitting.** While the game asks "End the shift?", the shift stays just as it was, whatever you
   press and however long you wait.
 - **Looking back.** Moving the marker changes nothing else in the game, and it can't move unless the
@@ -135,8 +136,8 @@ other proofs hold as long as the code doesn't crash or hang.
 The compiler also guards against giveaways, by the limits in package.stet. They say which module may
 start, drive, check or diagnose a ride, and that only the verdict may ask for its answer. A page that
 asks a ride anything else, beyond what "No giveaways" covers, doesn't compile. But neither the
-limits nor the proofs stop a page from reading the faults if a ride is given a public field for them.
-Only the tests look for that.
+limits nor the proofs stop a leak through a new public field of a ride, or through the deal's random
+numbers. Only the tests look for those.
 
 ## What's only tested
 
@@ -167,7 +168,7 @@ Only the tests look for that.
     bought. The earlier fares were all lost, or all solved for the amounts that a bill takes away.
     The middle and the end of a check are compared only in the first fare, near the end of its money.
   - The rows with the dials, charts or findings are compared only between taxis whose needles agree,
-    so a giveaway drawn in those rows could pass these tests, unless it depends on the marks.
+    so a giveaway drawn in those rows could pass these tests. The next ones do look at those rows.
 - **That no page lets on whether your marks are right.** In words and colors, the dials, charts and
   findings look as they do with no marks. All else looks as it does with the same marks in a taxi whose
   part, gauge and lie are different. Those screens are 80 by 24.
@@ -183,7 +184,7 @@ Only the tests look for that.
   check that the notebook doesn't mention for a part to be like the road.
 - **That the poorest fare is enough.** A player who has only the screen solves all 180 pairs from
   every street, without guessing, after it has watched three whole streets. It does so on $12, and on
-  the least that any run of wins and losses leaves, which is $9, or $12 for a master. That
-  player reads numbers exactly, makes no slips and can need the last peso. In a master's fare it looks
-  back for kicks and lateness. That $8 is too little for a master is tried on generated routes.
+  the least that any run of wins and losses leaves, which is $9, or $12 for a master. That player reads
+  numbers exactly, makes no slips and can need the last peso. In a master's fare it looks back for
+  kicks and lateness. That $8 is too little for a master is tried on generated routes.
 - The clock, the pauses, small windows and the terminal. The scenery is barely tested.

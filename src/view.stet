@@ -20,7 +20,7 @@ pub fn show(edit state: Game) {
   // No page can try the marks on a copy of the game: once they've been judged, the fare is over.
   claim if Ride.diagnose called { state.ride.outcome is not none }
 
-  // Nor can it drive a copy on to the verdict.
+  // Nor can it run a copy ahead, tick after tick, to see the verdict.
   claim Ride.tick.calls.size <= 1
 
   if state.is_asking_to_quit { ask_to_quit(edit state) } else { play(edit state) }
