@@ -12,50 +12,41 @@ None.
    the checks that find both faults without guessing, from what's on the screen.
 6. Until the fare is over, in either shift, the screen tells me nothing about the faults but what
    the needles have shown. So beyond that, nothing on it depends on whether my marks are right.
-7. During a shift, no key but Ctrl-C ends the program without asking.
-8. If I ask to quit and then go back, nothing has changed, whatever else I pressed and however long
-   I took.
-9. Looking back changes nothing in the fare, and shows each needle exactly as it was.
-10. A fare starts short of its usual money by exactly the bill that the last verdict showed, and by
-    nothing if it showed none.
-11. A bill never touches the tips that I've earned.
-12. A verdict says "Both wrong." only when I named neither the failing part nor the lying gauge.
+7. During a shift, no key but Ctrl-C ends the program without asking, and if I go back, nothing has
+   changed, whatever else I pressed and however long I took. `q` asks "End the shift?" in place of any
+   page, with as much of it as the window fits, and hears only its answers, not even Ctrl-Z. `y` ends
+   with status 0, and signals never ask. Until the opening page is first left, and between the fifth
+   verdict and a new shift, `q` ends the program at once. These keys work in a window of any size.
+8. Looking back changes nothing in the fare, and shows each needle exactly as it was.
+9. A fare starts short of its usual money by exactly the bill that the last verdict showed, and by
+   nothing if it showed none, as the fifth never does. So bills don't add up, and neither my tips nor
+   what was left in the lost fare ever pays one.
+10. A verdict says "Both wrong." only when I named neither the failing part nor the lying gauge. For
+    the gauge alone, it says "Right gauge, but wrong lie and wrong part."
 
 ## Other rules
 - The first street of a fare is free, and each later one is paid for as the taxi turns into it. So
   at $0 the player still has until the end of that street, and the last pesos can go on a check.
-- A street and a check each take five seconds. A check starts at once, and the street that it
-  interrupted is then driven again from its start, at no charge.
-- A check can be repeated, at its full price, but can't be asked for while another is running.
-- The notebook records a road or a check only when it has run to its end.
+- A check starts at once, and the street that it interrupted is then driven again from its start, at
+  no charge. It can be repeated at its full price, but can't be asked for while another is running.
+  A diagnosis can be given during it, and its price isn't returned.
 - No fuel is burned in the notebook, on the help page, in a pause or in a window that's too small.
   A check that starts ends a pause, and one that's refused doesn't.
-- A diagnosis can be given during a check, whose price isn't returned.
-- A diagnosis with the right gauge, but the wrong lie and part, gets "Right gauge, but wrong lie and
-  wrong part." It loses the fare like any other wrong one.
+- The notebook records a road or a check only when it has run to its end.
+- A needle stops at the end of its dial, so an oil gauge that reads low shows 0 with the engine off.
+  The notebook says so, and says by how much "hot" and "cold" can be out and what a stopped engine
+  shows. Without those, its signs would leave a guess or rule out the true pair.
 - Once a fare is over, the notebook takes no marks. In place of the line that asks for them, or that
   reads them back, it says how the fare ended and that `n` shows the verdict.
-- `q` asks "End the shift?" in place of any page, and the taxi waits. `y` ends the program with status
-  0, `n` or Esc goes back, and the game ignores every other key, even Ctrl-Z. A window that's too
-  small shows as much of the question as fits, and the same keys answer. Ctrl-C and signals never ask.
-- `q` ends the program at once, in a window of any size, until the opening help page is first left,
-  and between the fifth fare's verdict and a new shift.
-- A key that's pasted, or pressed with Alt, does nothing. A terminal can't tell Alt from an Esc that
-  comes within 50 ms before a key, so those two presses do nothing either.
-- A needle stops at the end of its dial, so an oil gauge that reads low shows 0 with the engine off.
-- The notebook says by how much "hot" and "cold" can be out, that a needle stops, and what a stopped
-  engine shows. Without those, its signs would leave a guess or rule out the true pair.
-- Each fare draws its pair afresh, from the ordinary shift's 96 or the master's 84. Nothing is saved
-  between runs.
-- A bill comes off just the next fare's usual money, and the fifth fare brings none. Bills don't add
-  up, and what was left in the lost fare doesn't pay them. So a fare can start with as much as the one
-  before it, or more.
-- After the fifth fare, `m` works where `f` does: on the verdict, and not in the notebook or the help.
+- The master's notebook has the parts on one page, and the gauges and lies on the other. Both have the
+  findings, take every mark and list the marks so far. It stays at its page until the next fare. It
+  takes a diagnosis with no new fault, which loses.
 - A lagging gauge's first reading is the one on its dial as the fare opens, even if a check starts at
   once. Its second is one of the taxi's, so it doesn't catch up in a pause.
-- The master's notebook has the parts on one page, and the gauges and lies on the other. Both have the
-  findings, take every mark and list the marks so far. It stays at its page until the next fare.
-- The master's notebook takes a diagnosis with no new fault, which loses like any other wrong one.
 - Up and Down move the marker by five seconds of the traces, even across a street that was cut short.
-- The marker stays where it is through the notebook, the help page, "End the shift?", a change of
-  window and a check that's refused. The scenery stays in the present.
+  It keeps its place through the notebook, the help page, a change of window and a check that's
+  refused. The scenery doesn't follow it.
+- Each fare draws its pair afresh, from all of its shift's pairs. Nothing is saved between runs.
+- After the fifth fare, `m` works where `f` does: on the verdict, and not in the notebook or the help.
+- A key that's pasted, or pressed with Alt, does nothing. A terminal can't tell Alt from an Esc that
+  comes within 50 ms before a key, so those two presses do nothing either.
