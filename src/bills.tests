@@ -2,16 +2,6 @@
 import ./game
 import ./player { Player, up }
 
-// Starts a shift of seed 9, whose ordinary fares are won by 1tu, 2tu, 8ou, 6od and 2ts.
-fn starting_with(key: Str) -> Player {
-  var player = Player.with_seed(9)
-  player.press(key)
-  player
-}
-
-fn Player.name(edit self, marks: Str) { @press("n{marks}\r") }
-fn Player.fuel(self) -> Int { @number_after("Fuel $") }
-
 // The verdict's last line.
 fn Player.under_the_donor(self) -> Text {
   lines = @screen.lines()
@@ -26,7 +16,7 @@ fn bill(amount: Int, next_fuel: Int) -> Text {
 const let_off = "The garage lets you off. The next fare starts with $12."
 
 test "a diagnosis that's partly right costs the next fare $4, and the one after it nothing" {
-  var player = starting_with("\r")
+  var player = Player.after("\r")
   player.name("2tu")
   expect player.screen.contains("Right gauge, wrong part.") and player.fuel() == 30
   expect player.under_the_donor() == "The garage's bill is $4. The next fare starts with $20."
@@ -44,12 +34,8 @@ test "a diagnosis that's partly right costs the next fare $4, and the one after 
 }
 
 test "running out of fuel brings one bill, which stays through looking back and the other pages" {
-  var player = starting_with("\r")
-  for _ in 0..5 {
-    player.press("r")
-    player.wait(5)
-  }
-
+  var player = Player.after("\r")
+  player.buy("rrrrr")
   player.wait(5)
   expect player.screen.contains("Out of fuel.") and player.under_the_donor() == bill(4, 20)
   for keys in [up, "nn", "?\r", "qn"] {
@@ -62,7 +48,7 @@ test "running out of fuel brings one bill, which stays through looking back and 
 }
 
 test "bills don't add up, and a fare can start with more than the one before it" {
-  var player = starting_with("\r")
+  var player = Player.after("\r")
   for next_fuel in [20, 15, 11] {
     player.name("3cb")
     expect player.under_the_donor() == bill(4, next_fuel)
@@ -77,7 +63,7 @@ test "bills don't add up, and a fare can start with more than the one before it"
 }
 
 test "the fifth fare brings no bill, and either new shift starts with $30" {
-  var player = starting_with("\r")
+  var player = Player.after("\r")
   for (marks, fuel) in [("1tu", 30), ("2tu", 24), ("8ou", 19), ("6od", 15)] {
     expect player.fuel() == fuel
     player.name(marks)
@@ -92,7 +78,7 @@ test "the fifth fare brings no bill, and either new shift starts with $30" {
 }
 
 test "a master gets a bill too, and it leaves the tips alone" {
-  var player = starting_with("m")
+  var player = Player.after("m")
   player.name("2cg")
   expect player.screen.contains("Solved 1  Tips $30")
   player.press("f")
@@ -110,7 +96,7 @@ test "a master gets a bill too, and it leaves the tips alone" {
 test "the bill before the fifth fare leaves $9, or a master's $12" {
   (start, fourth_fuel, line, fifth_fuel) =
     each(("\r", 11, bill(3, 9), 9), ("m", 12, "{let_off}", 12))
-  var player = starting_with(start)
+  var player = Player.after(start)
   player.press("n3cb\rf".repeat(3))
   expect player.fuel() == fourth_fuel
   player.name("3cb")
@@ -122,8 +108,7 @@ test "the bill before the fifth fare leaves $9, or a master's $12" {
 // Starts a shift and loses a fare for each of `lines`, which are what the verdicts say of the bill.
 // It stays at the last verdict.
 fn after_losing(seed: u64, start: Str, lines: [Text]) -> Player {
-  var player = Player.with_seed(seed)
-  player.press(start)
+  var player = Player.after(start, seed: seed)
   for line in lines {
     player.press("f")
     player.name("3cb")
@@ -138,12 +123,7 @@ fn Player.watch_and_buy(edit self, fuel_after_streets: Int, checks: Str) {
   @press("f")
   @wait(3 * 5)
   expect @fuel() == fuel_after_streets
-  for key in checks.chars {
-    @press("{key}")
-    expect @state.ride.check is not none
-    @wait(5)
-  }
-
+  @buy(checks)
   expect @fuel() == 0
 }
 
@@ -178,11 +158,7 @@ type Ending = solved | mistaken | stranded
 
 fn Player.end_fare(edit self, ending: Ending) {
   match ending {
-    :solved => {
-      @press("n")
-      @mark(game.hidden_faults(@state))
-      @press("\r")
-    }
+    :solved => @solve()
     :mistaken => @name("3cb")
     :stranded => @skip(5 * (@fuel() + 1))
   }
@@ -190,7 +166,7 @@ fn Player.end_fare(edit self, ending: Ending) {
 
 test "however five fares end, each starts as its verdict said, with its own taxi and the tips" {
   (start, amounts) = each(("\r", [4, 4, 4, 3]), ("m", [4, 4, 3, 0]))
-  var player = starting_with(start), unbilled = starting_with(start), tips = 0
+  var player = Player.after(start), unbilled = Player.after(start), tips = 0
   for at, usual in [24, 19, 15, 12, 30] {
     expect game.hidden_faults(player.state) == game.hidden_faults(unbilled.state)
     expect player.state.ride.street == unbilled.state.ride.street
@@ -217,7 +193,7 @@ test "however five fares end, each starts as its verdict said, with its own taxi
 }
 
 test "the help page gives the bill, and its last line still fits" {
-  var player = starting_with(each("", "\r?", "m?"))
+  var player = Player.after(each("", "\r?", "m?"))
   expect player.screen.contains(
     "A garage bill of up to $4 comes out of the next fare's fuel money."
   )

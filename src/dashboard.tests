@@ -26,13 +26,13 @@ test "with any amount of money, a check is offered and charged as shown, or is d
   for fuel in 0..=30 {
     var player = with_fuel(fuel)
     expect player.screen.contains(" {key} {title} ${price}")
-    expect player.number_after("{title} $") == price and player.number_after("Fuel $") == fuel
+    expect player.number_after("{title} $") == price and player.fuel() == fuel
     is_offered = not player.menu_style(title).dim
     expect is_offered == (price <= fuel)
 
     player.press(key)
     expect (player.state.ride.check?.title == title) == is_offered
-    expect player.number_after("Fuel $") == if is_offered { fuel - price } else { fuel }
+    expect player.fuel() == if is_offered { fuel - price } else { fuel }
   }
 }
 
@@ -50,7 +50,7 @@ test "while a check runs, the others are dim, and asking for one costs nothing" 
     player.wait(1)
   }
 
-  expect player.state.ride.check is none and player.number_after("Fuel $") == 30 - price
+  expect player.state.ride.check is none and player.fuel() == 30 - price
 }
 
 test "no check can be bought where its price isn't on the screen" {
@@ -65,7 +65,7 @@ test "a check that's refused doesn't end a pause" {
   var player = with_fuel(5)
   player.press("pr")
   player.wait(10)
-  expect player.screen.contains("Paused") and player.number_after("Fuel $") == 5
+  expect player.screen.contains("Paused") and player.fuel() == 5
 }
 
 test "a diagnosis can be given during a check, whose price isn't returned" {

@@ -17,8 +17,7 @@ fn Player.has_marker(self) -> Bool {
 
 // The taxi of seed 9, paused a second after the rev that began its fare.
 fn paused_after_rev() -> Player {
-  var player = Player.with_seed(9)
-  player.press("\rr")
+  var player = Player.after("\rr")
   player.wait(6)
   player.press("p")
   player
@@ -28,7 +27,7 @@ test "a past moment is compared with a healthy taxi, and after the verdict with 
   var player = paused_after_rev()
   expect player.screen.contains("←→↑↓ look back") and not player.screen.contains("…")
   player.press(left.repeat(4))
-  expect player.is_looking_at("rev, 5.00 s") and player.number_after("Fuel $") == 24
+  expect player.is_looking_at("rev, 5.00 s") and player.fuel() == 24
   expect player.dials() == ["130 °C (+30)", "52 psi (-10)", "20 A (0)"]
   expect player.screen.contains("←→ 0.25 s  ↑↓ 5 s")
 
@@ -47,8 +46,7 @@ test "a past moment is compared with a healthy taxi, and after the verdict with 
 }
 
 test "the marker goes to the start of the longest fare and back, and stops at either end" {
-  var player = Player.with_seed(9)
-  player.press("\r")
+  var player = Player.after("\r")
   player.skip(31 * 5)
   expect player.screen.contains("Out of fuel")
   present = player.styled_screen()
@@ -103,8 +101,7 @@ test "a refused check and a small window leave the marker where it is" {
 }
 
 test "there's nothing to look back at until the second tick" {
-  var player = Player.with_seed(9)
-  player.press("\r")
+  var player = Player.after("\r")
   for _ in 0..each(0, 1) { player.tick() }
   player.press(each("p", "n1tu\r"))
   present = player.styled_screen()
@@ -126,7 +123,7 @@ test "the fuel, the prices and the notebook stay in the present, however long th
   notebook = player.styled_screen()
   player.press("n")
   (state, present) = (copy player.state, player.styled_screen())
-  expect player.number_after("Fuel $") == 5
+  expect player.fuel() == 5
 
   player.press(up.repeat(30))
   player.wait(10)

@@ -171,14 +171,12 @@ test "four taxis that agree on every street are parted by idle and engine off, f
 
   player = riding(part, gauge, lie, fuel: 12)
   player.skip(15)
-  expect player.number_after("Fuel $") == 9
+  expect player.fuel() == 9
   expect player.watch("i", :oil)["5.00"] == idle_oil
-  expect player.number_after("Fuel $") == 5
+  expect player.fuel() == 5
   expect player.watch("e", :charge)["3.25"] == kick_when_off
-  expect player.number_after("Fuel $") == 0
-  player.press("n")
-  player.mark(Faults { part, bad_gauge: BadGauge { gauge, lie } })
-  player.press("\r")
+  expect player.fuel() == 0
+  player.diagnose(Faults { part, bad_gauge: BadGauge { gauge, lie } })
   expect player.screen.contains("Both right!") and player.screen.contains("Solved 1  Tips $0")
 }
 

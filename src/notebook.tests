@@ -146,13 +146,8 @@ test "a gap in the findings is dim only if it's 0" {
 fn Player.prompt(self) -> Str { @screen.lines()[22].trim() }
 
 test "a notebook that's opened after the fuel ran out says so, and takes no marks" {
-  var player = Player.with_seed(9)
-  player.press("\r")
-  for _ in 0..5 {
-    player.press("r")
-    player.wait(5)
-  }
-
+  var player = Player.after("\r")
+  player.buy("rrrrr")
   player.wait(5)
   expect player.screen.contains("Out of fuel")
   player.press("n")
@@ -169,8 +164,7 @@ test "a notebook that's opened after the fuel ran out says so, and takes no mark
 }
 
 test "the notebook says whether a diagnosis was right, and asks for marks again in the next fare" {
-  var player = Player.with_seed(9)
-  player.press("\rn1tu\rn")
+  var player = Player.after("\rn1tu\rn")
   expect player.prompt() == "Solved: this fare is over. Press n for the verdict."
   player.press("nfn")
   expect player.prompt() == "Mark a part, a gauge and its lie by their keys."
@@ -179,8 +173,7 @@ test "the notebook says whether a diagnosis was right, and asks for marks again 
 }
 
 test "after a diagnosis the rest of the notebook stays, and its marks can't be changed" {
-  var player = Player.with_seed(9)
-  player.press("\r")
+  var player = Player.after("\r")
   player.skip(15)
   player.press(each("n1tu", "n2tu"))
   earlier = player.styled_screen()
@@ -191,8 +184,7 @@ test "after a diagnosis the rest of the notebook stays, and its marks can't be c
 }
 
 test "the ordinary notebook has one page, and knows no new fault" {
-  var player = Player.with_seed(9)
-  player.press("\rn")
+  var player = Player.after("\rn")
   opened = player.styled_screen()
   for key in ["9", "0", "w", "g", "\t"] {
     player.press(key)

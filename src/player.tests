@@ -18,12 +18,17 @@ pub data Player { state: Game, session: ui.Session, screen: Text = "" }
 
 pub fn Player.of(take state: Game) -> Player { Player { state, session: ui.Session.new((80, 24)) } }
 
-// Starts as `--seed` does, on the help page.
-pub fn Player.with_seed(seed: u64) -> Player { Player.of(Game.new(seed)) }
+// Starts as `--seed` does, on the opening page, and presses `keys`. The ordinary fares of seed 9
+// are won by 1tu, 2tu, 8ou, 6od and 2ts, and a master's by 2cg, 0og, 9ob, 3tw and 9cb.
+pub fn Player.after(keys: Str, seed: u64 = 9) -> Player {
+  var player = Player.of(Game.new(seed))
+  player.press(keys)
+  player
+}
 
 // Starts on the dashboard, with `ride` as the first fare.
 pub fn Player.new(take ride: Ride, shift: Shift = :ordinary) -> Player {
-  var player = Player.with_seed(1)
+  var player = Player.of(Game.new(1))
   if shift is :master { player.state.start_master_shift() }
   player.state.ride = ride
   player.press("\r")
@@ -54,6 +59,15 @@ pub fn Player.skip(edit self, seconds: Int) {
   if seconds > 0 { @tick() }
 }
 
+// Asks for each check by its key, as the one before it ends, and waits for the last.
+pub fn Player.buy(edit self, check_keys: Str) {
+  for key in check_keys.chars {
+    @press("{key}")
+    expect @state.ride.check is not none
+    @wait(5)
+  }
+}
+
 // The screen with its colors.
 pub fn Player.styled_screen(edit self) -> List<List<Run>> { @render().runs() }
 
@@ -68,6 +82,8 @@ pub fn Player.number_after(self, label: Str) -> Int {
   (_, some(rest)) = @screen.cut_text(label) else panic("no {label} in {@screen}")
   rest[..rest.skip(0, ascii_set("0123456789"))].to_int() else panic("no number after {label}")
 }
+
+pub fn Player.fuel(self) -> Int { @number_after("Fuel $") }
 
 // The key that's printed just before the title of a choice or a check.
 pub fn Player.key_beside(self, title: Str) -> Text {
@@ -87,6 +103,17 @@ pub fn Player.mark(edit self, named: Faults) {
   @turn_to("Which gauge lies?")
   @press(@key_beside(named.bad_gauge.gauge.title) + @key_beside(named.bad_gauge.lie.title))
 }
+
+// Each of these goes from the dashboard to the verdict. `marks` are three keys, such as "1tu".
+pub fn Player.name(edit self, marks: Str) { @press("n{marks}\r") }
+
+pub fn Player.diagnose(edit self, named: Faults) {
+  @press("n")
+  @mark(named)
+  @press("\r")
+}
+
+pub fn Player.solve(edit self) { @diagnose(game.hidden_faults(@state)) }
 
 // Both pages of the master's notebook, which has to be open.
 pub fn Player.both_pages(edit self) -> Text {

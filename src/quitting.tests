@@ -24,12 +24,6 @@ const places_in_shift: [Str; 15] = [
   "mn1tu\r",
 ]
 
-fn after(keys: Str) -> Player {
-  var player = Player.with_seed(9)
-  player.press(keys)
-  player
-}
-
 fn Player.is_asked(self) -> Bool {
   @screen.contains("End the shift?") and not @session.has_quit()
 }
@@ -46,7 +40,7 @@ fn all_keys() -> List<Text> {
 }
 
 test "a slip onto q in the notebook loses nothing" {
-  var player = after("\rn1tq")
+  var player = Player.after("\rn1tq")
   for key in ["", "2", "d", "\r", "q"] {
     player.press(key)
     expect player.is_asked()
@@ -60,25 +54,25 @@ test "a slip onto q in the notebook loses nothing" {
 }
 
 test "a check waits for the answer, and a pause outlasts it" {
-  var player = after("\rh")
+  var player = Player.after("\rh")
   player.wait(2)
   player.press("q")
   player.wait(60)
   player.press("\x1b")
   for _ in 0..3 * 4 {
-    expect player.screen.contains("The heater!") and player.number_after("Fuel $") == 27
+    expect player.screen.contains("The heater!") and player.fuel() == 27
     player.tick()
   }
 
   expect player.state.ride.check is none
   player.press("pqrn")
-  expect player.screen.contains("Paused") and player.number_after("Fuel $") == 27
+  expect player.screen.contains("Paused") and player.fuel() == 27
   player.press("qy")
   expect player.session.has_quit()
 }
 
 test "q asks on every page, and offers just y and n" {
-  var player = after(each(places_in_shift))
+  var player = Player.after(each(places_in_shift))
   player.press("q")
   expect player.is_asked() and player.screen.lines()[23] == "y end it  n go back"
   player.press("y")
@@ -87,7 +81,7 @@ test "q asks on every page, and offers just y and n" {
 
 test "during a shift, no key but Ctrl-C ends the program, even if it's held down" {
   set_time_limit(120s)
-  start = after(each(places_in_shift)).state
+  start = Player.after(each(places_in_shift)).state
   for key in all_keys() {
     var player = Player.of(start)
     player.press(key.repeat(2))
@@ -97,7 +91,7 @@ test "during a shift, no key but Ctrl-C ends the program, even if it's held down
 
 test "going back changes nothing, whatever else was pressed and however long it took" {
   set_time_limit(120s)
-  var player = after(each(places_in_shift))
+  var player = Player.after(each(places_in_shift))
   player.wait(2)
   (state, screen) = (copy player.state, player.styled_screen())
   player.press("q")
@@ -114,7 +108,7 @@ test "going back changes nothing, whatever else was pressed and however long it 
 }
 
 test "q asks until the fifth verdict, and again in the next shift" {
-  var player = after("\r")
+  var player = Player.after("\r")
   for _ in 0..4 {
     for keys in ["n1tu\rq", "nfq"] {
       player.press(keys)
@@ -131,14 +125,14 @@ test "q asks until the fifth verdict, and again in the next shift" {
 }
 
 test "with nothing to lose, q ends the program at once, in a small window too" {
-  var player = after(each("", "nh?", whole_shift, whole_shift + "n", whole_shift + "?"))
+  var player = Player.after(each("", "nh?", whole_shift, whole_shift + "n", whole_shift + "?"))
   player.session.resize(each((80, 24), (79, 24)))
   player.press("q")
   expect player.session.has_quit()
 }
 
 test "running out of fuel in the fifth fare leaves nothing to lose" {
-  var player = after("\r" + "n1tu\rf".repeat(4))
+  var player = Player.after("\r" + "n1tu\rf".repeat(4))
   player.skip(13 * 5)
   expect player.screen.contains("Out of fuel") and player.screen.contains("Shift over")
   player.press("q")
@@ -153,14 +147,14 @@ test "a window that shrinks shows as much of the question as fits" {
     ((10, 2), "End the\nshift?"),
     ((8, 1), "End the…"),
   )
-  var player = after("\r?q")
+  var player = Player.after("\r?q")
   player.session.resize(size)
   player.press("")
   expect player.screen.starts_with(top_rows)
 }
 
 test "the same keys ask and answer in a window of any size" {
-  var player = after("\rn1t")
+  var player = Player.after("\rn1t")
   state = copy player.state
   player.session.resize((each(0, 1, 13, 14, 79, 80, 200), each(0, 1, 2, 23, 24, 60)))
   for back in ["n", "\x1b"] {

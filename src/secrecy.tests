@@ -137,21 +137,16 @@ test "no page gives a fault away, in any fare and at any amount of money" {
 
 test "at $15, the driver says no more of a clogged radiator than of a tired oil pump" {
   (seed, part) = each((9, Part.radiator), (1, Part.oil_pump))
-  var player = Player.with_seed(u64(seed))
+  var player = Player.after("\r", seed: u64(seed))
   expect game.hidden_faults(player.state).part == part
-  for keys in ["\rr", "r", "h"] {
-    player.press(keys)
-    player.wait(5)
-  }
-
-  expect player.number_after("Fuel $") == 15
+  player.buy("rrh")
+  expect player.fuel() == 15
   expect player.screen.lines()[21]
     == " Dotted: a healthy taxi. In brackets: how far each needle is from it."
 }
 
 fn third_notebook(seed: u64, part: Part) -> List<List<Run>> {
-  var player = Player.with_seed(seed)
-  player.press("\r" + "n1tu\rf".repeat(2) + "n")
+  var player = Player.after("\r" + "n1tu\rf".repeat(2) + "n", seed: seed)
   expect player.state.fare == :trumpeter and game.hidden_faults(player.state).part == part
   expect player.screen.contains("Mark a part")
   player.styled_screen()
@@ -164,8 +159,7 @@ test "the trumpeter's empty notebook is the same for a clogged radiator and a sl
 test "seed 9's notebook looks like seed 1's, whichever of the two taxis is marked" {
   marks = each("1tu", "6ob", "1", "t", "u")
   [first, second] = [9, 1].map(seed => {
-    var player = Player.with_seed(u64(seed))
-    player.press("\rn{marks}")
+    var player = Player.after("\rn{marks}", seed: u64(seed))
     expect player.screen.count("▸") == marks.size
     player.styled_screen()
   }) else panic("there are two")
@@ -175,12 +169,8 @@ test "seed 9's notebook looks like seed 1's, whichever of the two taxis is marke
 
 test "after two different checks, right marks are read back as they are in another taxi" {
   [first, second] = [9, 1].map(seed => {
-    var player = Player.with_seed(u64(seed))
-    for keys in ["\rl", "h"] {
-      player.press(keys)
-      player.wait(5)
-    }
-
+    var player = Player.after("\r", seed: u64(seed))
+    player.buy("lh")
     player.press("n6ob")
     expect player.screen.contains("Tired oil pump, and the oil gauge is backwards?")
     player.styled_screen()

@@ -3,12 +3,6 @@ import ./player { Player }
 
 fn Player.header(self) -> Str { @screen.lines()[0] }
 
-fn Player.win(edit self) {
-  @press("n")
-  @mark(game.hidden_faults(@state))
-  @press("\r")
-}
-
 fn Player.expect_m_to_do_nothing(edit self) {
   earlier = copy @state
   @press("m")
@@ -16,32 +10,30 @@ fn Player.expect_m_to_do_nothing(edit self) {
 }
 
 test "m starts a master's shift from the opening page" {
-  var player = Player.with_seed(9)
-  player.press("")
+  var player = Player.after("")
   expect player.screen.lines()[23] == "enter ride  m master's shift  q quit"
   player.press("m")
   expect player.header().starts_with(" Master 1/5: Two tourists")
-  expect player.number_after("Fuel $") == 30
+  expect player.fuel() == 30
   player.wait(5)
-  expect player.number_after("Fuel $") == 29
+  expect player.fuel() == 29
   player.press("q")
   expect player.screen.contains("End the shift?")
 }
 
 test "m does nothing in either shift until the fifth verdict, where m and f each start their own" {
-  var player = Player.with_seed(9)
   (start, heading) = each(("\r", "Fare"), ("m", "Master"))
-  player.press(start)
+  var player = Player.after(start)
   for at, fuel in [30, 24, 19, 15, 12] {
     player.press("f")
     expect player.header().starts_with(" {heading} {at + 1}/5: {player.state.fare.passenger} ")
-    expect player.number_after("Fuel $") == fuel
+    expect player.fuel() == fuel
     for keys in ["", "p", "?", "\rn", "n"] {
       player.press(keys)
       player.expect_m_to_do_nothing()
     }
 
-    player.win()
+    player.solve()
     if at < 4 { player.expect_m_to_do_nothing() }
   }
 
@@ -56,8 +48,7 @@ test "m does nothing in either shift until the fifth verdict, where m and f each
 }
 
 test "the ordinary shift of seed 9 keeps its five taxis" {
-  var player = Player.with_seed(9)
-  player.press("\r")
+  var player = Player.after("\r")
   for marks in ["1tu", "2tu", "8ou", "6od", "2ts"] {
     player.press("fn{marks}\r")
     expect player.screen.contains("Both right!")

@@ -80,7 +80,7 @@ fn try_a_check(edit player: Player, signs: Reader, suspects: [Faults]) {
   done = read_findings(player.screen).map(finding => finding.scene)
   player.press("n")
   on_offer = Check.all.filter(check => {
-    not done.has(:check(check)) and player.price_of(check) <= player.number_after("Fuel $")
+    not done.has(:check(check)) and player.price_of(check) <= player.fuel()
   })
 
   check = on_offer.min_by(check => {

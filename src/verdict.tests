@@ -13,8 +13,7 @@ test "the right gauge gets its credit with the wrong lie and part, and the fare 
     ("\r", "2ou", both_wrong),
     ("m", "1cw", only_the_gauge),
   )
-  var player = Player.with_seed(9)
-  player.press("{start}n{marks}\r")
+  var player = Player.after("{start}n{marks}\r")
   lines = player.screen.lines()
   expect lines[1].trim() == expected
   expect lines[4].trim() == "The garage's bill is $4. The next fare starts with $20."

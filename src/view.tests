@@ -26,13 +26,13 @@ test "each check takes the price on the screen from the fuel money on the screen
   player.press(key.repeat(3))
   expect player.state.ride.check?.title == title
   player.wait(5)
-  expect player.state.ride.check is none and player.number_after("Fuel $") == 30 - price
+  expect player.state.ride.check is none and player.fuel() == 30 - price
 }
 
 test "a check that the money won't cover is refused" {
   var player = Player.new(hot_taxi(5))
   player.press("r")
-  expect player.state.ride.check is none and player.number_after("Fuel $") == 5
+  expect player.state.ride.check is none and player.fuel() == 5
 }
 
 test "the notebook lists what has been seen, and the taxi waits while it's open" {
@@ -46,7 +46,7 @@ test "the notebook lists what has been seen, and the taxi waits while it's open"
   expect player.screen.contains("Oil         │ 38  -8│       │       │       │ 50   0│       │")
   expect not player.screen.contains("…")
   player.press("n")
-  expect player.number_after("Fuel $") == 26
+  expect player.fuel() == 26
 }
 
 test "naming both faults wins" {
@@ -92,7 +92,7 @@ test "f takes the next fare, but only once this one is over" {
   expect player.screen.contains("Fare 1/5")
   player.press("ln1tu\rf")
   expect player.screen.contains("Fare 2/5") and player.screen.contains("Solved 1  Tips $27")
-  expect player.number_after("Fuel $") == 24
+  expect player.fuel() == 24
 }
 
 test "the fifth verdict sums up the shift" {
@@ -111,7 +111,7 @@ test "the taxi waits during a pause and on the help page" {
   expect player.screen.contains(sign) and player.state.ride.samples().is_empty()
   player.press(go)
   player.wait(5)
-  expect player.number_after("Fuel $") == 29
+  expect player.fuel() == 29
 }
 
 test "asking for a check ends a pause" {
@@ -212,7 +212,7 @@ test "the screen says what a street costs, and what the dotted line is" {
   price = player.number_after("drives itself, for $")
   player.press("\r")
   player.wait(5)
-  expect player.number_after("Fuel $") == 30 - price
+  expect player.fuel() == 30 - price
 }
 
 test "a shift's summary counts just the fares that were solved" {
@@ -229,17 +229,14 @@ test "a shift's summary counts just the fares that were solved" {
     expect player.screen.contains("Fare {at + 1}/5: {fare.passenger}")
     hidden = game.hidden_faults(player.state)
     wrong = faults.ordinary_pairs().first_where(pair => pair != hidden) else panic("there are 96")
-    player.press("n")
-    player.mark(if at < wins { hidden } else { wrong })
-    player.press("\r")
+    player.diagnose(if at < wins { hidden } else { wrong })
   }
 
   expect player.screen.contains("Shift over: {wins} of 5, and ${tips} in tips. {reputation}")
 }
 
 test "the help page explains the master's shift and looking back, and all of it fits" {
-  var player = Player.with_seed(9)
-  player.press(each("", "\r?", "m?"))
+  var player = Player.after(each("", "\r?", "m?"))
   expect player.screen.contains("move a marker") and player.screen.contains("In a master's shift")
   expect player.screen.contains("at the fifth verdict.") and not player.screen.contains("…")
 }
@@ -254,10 +251,9 @@ fn expect_line_feed_to_be_enter(state: Game) {
 }
 
 test "a line feed does just what Enter does, on every page and wherever a key leads from one" {
-  var player = Player.with_seed(9)
   start = each("", "\r", "m")
   to_page = each("", "p", "h", "?", "q", "n", "n1t", "n1tu", "n\t2cg", "n1tu\r", "n1tu\rn")
-  player.press(start + "n1tu\rf".repeat(each(0, 4)) + to_page)
+  var player = Player.after(start + "n1tu\rf".repeat(each(0, 4)) + to_page)
   expect_line_feed_to_be_enter(player.state)
   for event in player.session.active_events() {
     var further = Player.of(player.state)
