@@ -5,7 +5,9 @@ import ./gauges { Gauge }
 import ./player { Player, left }
 import ./ride { Ride, Sample }
 import ./scenes { Check }
+import ./shifts { Shift }
 import ./style
+import ./taxis { pair_of }
 
 type Grid = List<List<Char>>
 
@@ -138,9 +140,9 @@ fn expect_instruments(player: Player, screen_columns: Int) {
 
 test "in every taxi, each dial and each chart shows its own gauge, during the ride and after it" {
   set_time_limit(120s)
-  part = each(0..8)
-  for hidden in faults.ordinary_pairs()[part * 12..part * 12 + 12] {
-    var player = Player.new(Ride.new(hidden, 30, :neptuno))
+  part = each(Shift.ordinary.parts())
+  for hidden in faults.ordinary_pairs().filter(pair => pair.part == part) {
+    var player = Player.riding(hidden, street: :neptuno)
     expect_instruments(player, 80)
 
     // Six scenes just fit on a chart.
@@ -161,7 +163,7 @@ test "in every taxi, each dial and each chart shows its own gauge, during the ri
 test "the instruments keep up at every tick, as the charts scroll in a window of any shape" {
   set_time_limit(120s)
   (columns, rows) = each((80, 24), (81, 26), (93, 41))
-  var player = Player.new(Ride.new(faults.ordinary_pairs()[91], 30, :malecon))
+  var player = Player.riding(pair_of(:fan_belt, :oil, :backwards))
   player.session.resize((columns, rows))
   for tick in 0..160 {
     if tick == 23 { player.press("e") }
@@ -173,7 +175,7 @@ test "the instruments keep up at every tick, as the charts scroll in a window of
 
 test "a gauge's needle and trace have its title's color, and its dotted line is dim" {
   // All three of this taxi's needles are well away from their dotted lines.
-  var player = Player.new(Ride.new(faults.ordinary_pairs()[11], 30, :la_rampa))
+  var player = Player.riding(pair_of(:radiator, :charge, :backwards), street: :la_rampa)
   player.skip(4)
   screen = player.styled_screen()
   for gauge in Gauge.all {
@@ -218,7 +220,7 @@ fn marker_place(screen: Str) -> Int {
 test "the marker is in view and on its moment's dots, and hides none, in a window of any shape" {
   set_time_limit(120s)
   (screen_columns, rows) = each((80, 24), (81, 26), (93, 41))
-  var player = Player.new(Ride.new(faults.ordinary_pairs()[91], 30, :malecon))
+  var player = Player.riding(pair_of(:fan_belt, :oil, :backwards))
   player.session.resize((screen_columns, rows))
   player.skip(6)
   player.tick()

@@ -1,10 +1,6 @@
 import extra/tui { Style }
-import ./faults
 import ./player { Player }
-
-fn with_fuel(fuel: Size) -> Player {
-  Player.new(Ride.new(faults.ordinary_pairs()[0], fuel, :malecon))
-}
+import ./taxis { hot_taxi }
 
 // Each check's key, its title and its price, as README.md has them.
 const price_list: [(Str, Str, Int); 5] = [
@@ -24,7 +20,7 @@ fn Player.menu_style(edit self, title: Str) -> Style {
 test "with any amount of money, a check is offered and charged as shown, or is dim and free" {
   (key, title, price) = each(price_list)
   for fuel in 0..=30 {
-    var player = with_fuel(fuel)
+    var player = Player.riding(hot_taxi, fuel)
     expect player.screen.contains(" {key} {title} ${price}")
     expect player.number_after("{title} $") == price and player.fuel() == fuel
     is_offered = not player.menu_style(title).dim
@@ -38,7 +34,7 @@ test "with any amount of money, a check is offered and charged as shown, or is d
 
 test "while a check runs, the others are dim, and asking for one costs nothing" {
   (key, title, price) = each(price_list)
-  var player = with_fuel(30)
+  var player = Player.riding(hot_taxi)
   player.press(key)
   for _ in 0..5 {
     for (other_key, other_title, _) in price_list {
@@ -54,7 +50,7 @@ test "while a check runs, the others are dim, and asking for one costs nothing" 
 }
 
 test "no check can be bought where its price isn't on the screen" {
-  var player = with_fuel(30)
+  var player = Player.riding(hot_taxi)
   player.press(each("n", "?", "n1tu\r", "n2tu\r"))
   expect not player.screen.contains("Rev it")
   player.press("lhier")
@@ -62,14 +58,14 @@ test "no check can be bought where its price isn't on the screen" {
 }
 
 test "a check that's refused doesn't end a pause" {
-  var player = with_fuel(5)
+  var player = Player.riding(hot_taxi, fuel: 5)
   player.press("pr")
   player.wait(10)
   expect player.screen.contains("Paused") and player.fuel() == 5
 }
 
 test "a diagnosis can be given during a check, whose price isn't returned" {
-  var player = with_fuel(30)
+  var player = Player.riding(hot_taxi)
   player.press("r")
   player.wait(2)
   player.press("n1tu\r")
@@ -79,7 +75,7 @@ test "a diagnosis can be given during a check, whose price isn't returned" {
 
 test "the fuel bar has half a cell for each peso, and the driver warns of the last two" {
   for fuel in 0..=30 {
-    screen = with_fuel(fuel).screen
+    screen = Player.riding(hot_taxi, fuel).screen
     expect 2 * screen.count("█") + screen.count("▌") == fuel
     expect screen.contains("running on fumes") == (fuel <= 2)
   }
@@ -87,7 +83,7 @@ test "the fuel bar has half a cell for each peso, and the driver warns of the la
 
 test "at $0 the player has until the end of the street, and not a tick longer" {
   (ticks, headline) = each((19, "Both right!"), (20, "Out of fuel"))
-  var player = with_fuel(0)
+  var player = Player.riding(hot_taxi, fuel: 0)
   for _ in 0..ticks { player.tick() }
   player.press("n1tu\r")
   if player.state.page is :notebook { player.press("n") }

@@ -1,3 +1,5 @@
+import ./taxis { pair_of }
+
 test "every part is offered with every lie of every gauge, once" {
   expect all_pairs().size == 180 and Set.of(all_pairs()).size == 180
   expect master_pairs().size == 84 and Set.of(ordinary_pairs() + master_pairs()).size == 180
@@ -5,14 +7,14 @@ test "every part is offered with every lie of every gauge, once" {
 }
 
 test "a gauge can hide a failing part" {
-  hidden = Faults { part: :dynamo, bad_gauge: BadGauge { gauge: :charge, lie: :high } }
+  hidden = pair_of(:dynamo, :charge, :high)
   expect hidden.pattern(:road(:hill)) == engine.healthy(:road(:hill))
   expect hidden.pattern(:check(:headlights)) == Readings { temperature: 80, oil: 46, charge: -6 }
 }
 
 test "a failing part and a bad gauge can pass for each other on the road" {
-  one = Faults { part: :bearings, bad_gauge: BadGauge { gauge: :charge, lie: :low } }
-  other = Faults { part: :dynamo, bad_gauge: BadGauge { gauge: :oil, lie: :low } }
+  one = pair_of(:bearings, :charge, :low)
+  other = pair_of(:dynamo, :oil, :low)
   expect one.pattern(:road(:traffic)) == other.pattern(:road(:traffic))
   expect one.pattern(:check(:idle)) != other.pattern(:check(:idle))
 }

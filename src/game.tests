@@ -1,10 +1,11 @@
 import ./gauges { Readings }
 import ./scenes { Check, Road, Scene }
+import ./taxis { hot_taxi }
 
 // Peeks at the faults, by ending a copy of the ride.
 pub fn hidden_faults(state: Game) -> Faults {
   var spare = copy state.ride
-  spare.diagnose(faults.ordinary_pairs()[0])
+  spare.diagnose(hot_taxi)
   spare.answer() else panic("a diagnosis ends the ride")
 }
 

@@ -5,11 +5,7 @@ import ./gauges { BadGauge, Gauge, Lie, Readings }
 import ./player { Player, left }
 import ./ride { Ride, Sample }
 import ./scenes { Check, Scene, Street }
-
-// A master at the start of an open street.
-fn riding(part: Part, gauge: Gauge, lie: Lie, fuel: Size = 30) -> Player {
-  Player.new(Ride.new(Faults { part, bad_gauge: BadGauge { gauge, lie } }, fuel, :malecon), :master)
-}
+import ./taxis { pair_of }
 
 // Asks for a check, and returns what one dial read at each of its moments, such as "3.25".
 fn Player.watch(edit self, check_key: Str, gauge: Gauge) -> Map<Text, Text> {
@@ -37,7 +33,7 @@ fn Player.noted(edit self, label: Str) -> List<Text> {
 
 test "a regulator kicks the charge at idle, and a wire does with the engine off too" {
   (part, when_off) = each((Part.regulator, "-4 A (0)"), (Part.wire, "-16 A (-12)"))
-  var player = riding(part, :temperature, :high)
+  var player = Player.riding(pair_of(part, :temperature, :high))
   idle = player.watch("i", :charge)
   expect idle["3.00"] == "0 A (0)" and idle["3.75"] == "0 A (0)"
   expect idle["3.25"] == "-12 A (-12)" and idle["3.50"] == "-12 A (-12)"
@@ -50,21 +46,21 @@ test "a regulator kicks the charge at idle, and a wire does with the engine off 
 
 test "a lie acts on the kick too" {
   (lie, shown) = each((Lie.backwards, "12 A (+12)"), (Lie.stiff, "-6 A (-6)"))
-  var player = riding(:wire, :charge, lie)
+  var player = Player.riding(pair_of(:wire, :charge, lie))
   expect player.watch("i", :charge)["3.25"] == shown
 }
 
 test "a twitch adds to a real kick, and the verdict says how much of it was the lie" {
   (part, during, afterward) =
     each((Part.wire, "-28 A (-24)", "-28 A (-12)"), (Part.regulator, "-16 A (-12)", "-16 A (-12)"))
-  var player = riding(part, :charge, :twitches)
+  var player = Player.riding(pair_of(part, :charge, :twitches))
   expect player.watch("e", :charge)["3.25"] == during
   player.press("n1tu\r" + left.repeat(7))
   expect player.screen.contains("Looking back: off, 3.25 s") and player.dials()[2] == afterward
 }
 
 test "a lagging gauge is a second late across the start of a check, and rests on the truth" {
-  var player = riding(:dynamo, :oil, :lags)
+  var player = Player.riding(pair_of(:dynamo, :oil, :lags))
   for _ in 0..2 { player.tick() }
   off = player.watch("e", :oil)
   expect off["1.00"] == "46 psi (+44)" and off["1.25"] == "23 psi (+22)"
@@ -75,7 +71,7 @@ test "a lagging gauge is a second late across the start of a check, and rests on
 }
 
 test "a lagging gauge shows a kick a second late" {
-  var player = riding(:regulator, :charge, :lags)
+  var player = Player.riding(pair_of(:regulator, :charge, :lags))
   idle = player.watch("i", :charge)
   expect ["3.25", "3.50", "4.00", "4.75"].all(moment => idle[moment] == "0 A (0)")
   expect ["4.25", "4.50"].all(moment => idle[moment] == "-12 A (-12)")
@@ -143,7 +139,7 @@ test "the needles follow the model on any route" (
 }
 
 test "a lagging gauge holds its first reading for a second, even if a check starts at once" {
-  var player = riding(:dynamo, :oil, :lags)
+  var player = Player.riding(pair_of(:dynamo, :oil, :lags))
   expect player.dials()[1] == "46 psi (0)"
   off = player.watch("e", :oil)
   expect off["0.25"] == "46 psi (+23)" and off["1.00"] == "46 psi (+44)"
@@ -151,7 +147,7 @@ test "a lagging gauge holds its first reading for a second, even if a check star
 }
 
 test "a twitching needle stops at the end of its dial" {
-  var player = riding(:dynamo, :oil, :twitches)
+  var player = Player.riding(pair_of(:dynamo, :oil, :twitches))
   expect player.watch("e", :oil)["3.25"] == "0 psi (0)"
 }
 
@@ -162,21 +158,22 @@ test "four taxis that agree on every street are parted by idle and engine off, f
     (Part.regulator, Gauge.oil, Lie.low, "10 psi (-10)", "-4 A (0)"),
     (Part.wire, Gauge.oil, Lie.low, "10 psi (-10)", "-16 A (-12)"),
   )
-  var player = riding(part, gauge, lie), other = riding(:bearings, :charge, :twitches)
+  var player = Player.riding(pair_of(part, gauge, lie))
+  var other = Player.riding(pair_of(:bearings, :charge, :twitches))
   for _ in Street.all {
     player.skip(5)
     other.skip(5)
     expect player.styled_screen() == other.styled_screen()
   }
 
-  player = riding(part, gauge, lie, fuel: 12)
+  player = Player.riding(pair_of(part, gauge, lie), fuel: 12)
   player.skip(15)
   expect player.fuel() == 9
   expect player.watch("i", :oil)["5.00"] == idle_oil
   expect player.fuel() == 5
   expect player.watch("e", :charge)["3.25"] == kick_when_off
   expect player.fuel() == 0
-  player.diagnose(Faults { part, bad_gauge: BadGauge { gauge, lie } })
+  player.diagnose(pair_of(part, gauge, lie))
   expect player.screen.contains("Both right!") and player.screen.contains("Solved 1  Tips $0")
 }
 

@@ -3,14 +3,7 @@ import ./gauges { BadGauge, Readings, Truth }
 import ./player { Player }
 import ./reader { Reader }
 import ./scenes { Scene }
-
-// Opens the notebook of the shift that deals this pair.
-fn open_notebook(hidden: Faults) -> Player {
-  shift = if hidden.is_subtle() { Shift.master } else { :ordinary }
-  var player = Player.new(Ride.new(hidden, 30, :malecon), shift)
-  player.press("n")
-  player
-}
+import ./taxis { hot_taxi, pair_of, twitching_taxi }
 
 // How the notebook and the verdict should put a pair of faults.
 fn in_words(pair: Faults) -> Text {
@@ -20,7 +13,8 @@ fn in_words(pair: Faults) -> Text {
 
 test "every pair is won by the keys that the notebook prints beside it" {
   for hidden in faults.all_pairs() {
-    var player = open_notebook(hidden)
+    var player = Player.riding(hidden)
+    player.press("n")
     player.mark(hidden)
     expect player.screen.contains(" {in_words(hidden)}?")
     player.press("\r")
@@ -43,10 +37,21 @@ fn near_misses(pair: Faults) -> List<Faults> {
 }
 
 test "one wrong mark loses, even if it replaced the right one, and the verdict says which it was" {
-  // These eight pairs have every part, every gauge and every lie.
-  hidden = faults.ordinary_pairs()[each(0..8) * 13]
+  // These pairs have every ordinary part, every gauge and every ordinary lie.
+  hidden = each(
+    pair_of(:radiator, :temperature, :high),
+    pair_of(:water_pump, :temperature, :low),
+    pair_of(:thermostat, :temperature, :stiff),
+    pair_of(:fan_clutch, :temperature, :backwards),
+    pair_of(:bearings, :oil, :high),
+    pair_of(:oil_pump, :oil, :low),
+    pair_of(:dynamo, :oil, :stiff),
+    pair_of(:fan_belt, :oil, :backwards),
+    pair_of(:dynamo, :charge, :high),
+  )
   for named in near_misses(hidden) {
-    var player = open_notebook(hidden)
+    var player = Player.riding(hidden)
+    player.press("n")
     player.mark(hidden)
     player.mark(named)
     player.press("\r")
@@ -57,7 +62,8 @@ test "one wrong mark loses, even if it replaced the right one, and the verdict s
 }
 
 test "the notebook points to the three marks, and to nothing else" {
-  var player = open_notebook(faults.ordinary_pairs()[0])
+  var player = Player.riding(hot_taxi)
+  player.press("n")
   expect not player.screen.contains("▸")
   player.press("6os")
   expect player.screen.count("▸") == 3
@@ -65,18 +71,16 @@ test "the notebook points to the three marks, and to nothing else" {
 }
 
 test "marks that are short of a part, a gauge or a lie don't use up the one try" {
-  var player = open_notebook(faults.ordinary_pairs()[0])
+  var player = Player.riding(hot_taxi)
+  player.press("n")
   player.press(each("", "1", "t", "u", "1t", "1u", "tu") + "\r")
   expect player.state.ride.outcome is none and player.screen.contains("Mark a part")
 }
 
 fn read_notebook(shift: Shift) -> Reader {
-  if shift is :ordinary {
-    return Reader.new(open_notebook(faults.ordinary_pairs()[0]).screen)
-  }
-
-  var player = open_notebook(faults.master_pairs()[0])
-  Reader.new(player.both_pages())
+  var player = Player.riding(if shift is :master { twitching_taxi } else { hot_taxi })
+  player.press("n")
+  Reader.new(if shift is :master { player.both_pages() } else { player.screen })
 }
 
 fn true_kick(part: Part, scene: Scene) -> Int {
@@ -134,7 +138,7 @@ test "each lie's sign is true of each gauge, from one end of its dial to the oth
 }
 
 test "a gap in the findings is dim only if it's 0" {
-  var player = Player.new(Ride.new(faults.ordinary_pairs()[0], 30, :malecon))
+  var player = Player.riding(hot_taxi)
   player.skip(5)
   player.press("n")
   screen = player.styled_screen()
@@ -197,8 +201,8 @@ test "the ordinary notebook has one page, and knows no new fault" {
 }
 
 test "Tab turns the master's notebook, and each page fits and takes every mark" {
-  var player =
-    open_notebook(Faults { part: :wire, bad_gauge: BadGauge { gauge: :oil, lie: :lags } })
+  var player = Player.riding(pair_of(:wire, :oil, :lags))
+  player.press("n")
   (turns, pointed_to) = each((0, "▸0 Chafed wire"), (1, "▸g lags"), (2, "▸0 Chafed wire"))
   player.press("\t".repeat(turns) + "9w")
   expect player.screen.contains("Marked: Sticking regulator / ? / twitches")
@@ -211,8 +215,8 @@ test "Tab turns the master's notebook, and each page fits and takes every mark" 
 }
 
 test "the master's notebook keeps its page until the next fare, and turns after a verdict too" {
-  var player = open_notebook(faults.master_pairs()[0])
-  player.press("\t1tu\rn9")
+  var player = Player.riding(twitching_taxi)
+  player.press("n\t1tu\rn9")
   expect player.prompt() == "Wrong diagnosis: this fare is over. Press n for the verdict."
   expect player.screen.contains("▸u reads high")
   player.press("\t")

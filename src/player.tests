@@ -4,6 +4,7 @@ import extra/tui { Frame, Run }
 import ./faults { Faults }
 import ./game { Game }
 import ./ride { Ride }
+import ./scenes { Street }
 import ./shifts { Shift }
 import ./view
 
@@ -33,6 +34,11 @@ pub fn Player.new(take ride: Ride, shift: Shift = :ordinary) -> Player {
   player.state.ride = ride
   player.press("\r")
   player
+}
+
+// Starts on the dashboard, in a taxi with these faults, in the shift that deals them.
+pub fn Player.riding(hidden: Faults, fuel: Size = 30, street: Street = :malecon) -> Player {
+  Player.new(Ride.new(hidden, fuel, street), if hidden.is_subtle() { :master } else { :ordinary })
 }
 
 fn Player.render(edit self) -> Frame {

@@ -1,11 +1,9 @@
 import ./engine { Part }
 import ./faults
 import ./gauges { Gauge }
+import ./taxis { pair_of }
 
-const hot_and_low = Faults {
-  part: :radiator,
-  bad_gauge: BadGauge { gauge: :temperature, lie: :low },
-}
+const hot_and_low = pair_of(:radiator, :temperature, :low)
 
 fn Ride.run_scenes(edit self, count: Int) {
   for _ in 0..count * ticks_per_scene { @tick() }
@@ -150,7 +148,7 @@ test "the dotted line moves just as a needle does when nothing is wrong with it"
     (Part.bearings, Gauge.oil, Gauge.charge),
     (Part.dynamo, Gauge.charge, Gauge.oil),
   )
-  hidden = Faults { part, bad_gauge: BadGauge { gauge: bad_gauge, lie: :high } }
+  hidden = pair_of(part, bad_gauge, :high)
   var ride = Ride.new(hidden, 99, each(Street.all))
   expect ride.now().needles.on(sound_gauge) == ride.now().reference.on(sound_gauge)
   for check in Check.all {

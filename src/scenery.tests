@@ -1,4 +1,4 @@
-import ./faults
+import ./taxis { hot_taxi }
 
 fn picture(state: Ride) -> Text {
   var frame = Frame.new((80, 4))
@@ -12,7 +12,7 @@ fn view_ahead(state: Ride) -> List<Text> {
 }
 
 test "the street goes by while the taxi drives, and stands still while it idles" {
-  var state = Ride.new(faults.ordinary_pairs()[0], 30, :neptuno)
+  var state = Ride.new(hot_taxi, 30, :neptuno)
   start = view_ahead(state)
   state.tick()
   moved = view_ahead(state)

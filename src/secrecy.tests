@@ -6,7 +6,6 @@ import ./faults { Faults }
 import ./game { Fare, Game }
 import ./gauges { Readings }
 import ./player { Player, left, up }
-import ./ride { Ride }
 import ./scenes { Check, Street }
 import ./shifts { Shift }
 
@@ -51,7 +50,7 @@ test "a shift's taxis look the same but for their readings, and wholly so if the
   check_key = each("l", "h", "i", "e", "r")
 
   // The money is nearly gone by the end, so that the driver's warning is compared too.
-  var players = pairs_in(shift).map(pair => Player.new(Ride.new(pair, 7, street), shift))
+  var players = pairs_in(shift).map(pair => Player.riding(pair, fuel: 7, street: street))
   steps = [
     ("", 0),
     ("", 5),

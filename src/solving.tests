@@ -6,9 +6,9 @@ import ./game { Fare, Game }
 import ./gauges { BadGauge, Gauge, Readings }
 import ./player { Player, left }
 import ./reader { Reader }
-import ./ride { Ride }
 import ./scenes { Check, Scene, Street }
 import ./shifts { Shift }
+import ./taxis { pair_of }
 
 // A column of the notebook's table: where the needles rested, and their gaps from a healthy taxi's.
 data Finding { scene: Scene, needles: Readings, gaps: Readings }
@@ -123,7 +123,7 @@ test "the notebook's words lead to both faults in the poorest fare, for every pa
   street = each(Street.all)
   fuel = each(poorest_fares(:ordinary))
   for hidden in faults.ordinary_pairs() {
-    var player = Player.new(Ride.new(hidden, fuel, street))
+    var player = Player.riding(hidden, fuel, street)
     player.skip(3 * 5)
     player.press("n")
     signs = Reader.new(player.screen)
@@ -144,7 +144,7 @@ test "whichever checks are bought, the notebook's words never rule out the true 
   part = each(Shift.ordinary.parts())
   for hidden in faults.ordinary_pairs().filter(pair => pair.part == part) {
     // A finding can only rule pairs out, so it's enough to try all of them together.
-    var player = Player.new(Ride.new(hidden, 30, :malecon))
+    var player = Player.riding(hidden)
     player.skip(15)
     for check in Check.all {
       player.press(player.key_beside(check.title))
@@ -158,8 +158,8 @@ test "whichever checks are bought, the notebook's words never rule out the true 
 }
 
 test "stopping the engine doesn't make worn bearings and a low charge gauge pass for a dynamo" {
-  hidden = Faults { part: :bearings, bad_gauge: BadGauge { gauge: :charge, lie: :low } }
-  var player = Player.new(Ride.new(hidden, 30, :malecon))
+  hidden = pair_of(:bearings, :charge, :low)
+  var player = Player.riding(hidden)
   player.skip(15)
   player.press("e")
   player.skip(5)
@@ -172,7 +172,7 @@ test "each column of the notebook has what the dials showed as its scene ended, 
   set_time_limit(120s)
   part = each(Shift.ordinary.parts())
   for hidden in faults.ordinary_pairs().filter(pair => pair.part == part) {
-    var player = Player.new(Ride.new(hidden, 30, :malecon)), seen = List<Finding>()
+    var player = Player.riding(hidden), seen = List<Finding>()
     for scene in scenes.all_scenes() {
       if scene is :check(check) { player.press(player.key_beside(check.title)) }
       player.skip(4)
@@ -300,7 +300,7 @@ test "the notebook and the traces lead to both faults in the poorest master's fa
   street = each(Street.all)
   fuel = each(poorest_fares(:master))
   for hidden in faults.master_pairs() {
-    var player = Player.new(Ride.new(hidden, fuel, street), :master)
+    var player = Player.riding(hidden, fuel, street)
     var traces = watch_three_streets(edit player)
     player.press("n")
     signs = Reader.new(player.both_pages())

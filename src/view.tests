@@ -1,13 +1,10 @@
 import ./faults { Faults }
 import ./game { Fare }
-import ./gauges { BadGauge }
 import ./player { Player }
-import ./ride { Ride }
-
-fn hot_taxi(fuel: Size) -> Ride { Ride.new(faults.ordinary_pairs()[0], fuel, :malecon) }
+import ./taxis { hot_taxi, pair_of }
 
 test "the taxi drives itself" {
-  var player = Player.new(hot_taxi(30))
+  var player = Player.riding(hot_taxi)
   player.wait(5)
   expect player.screen.contains("Fuel $29") and player.screen.contains("107 °C (+27)")
 }
@@ -20,7 +17,7 @@ test "each check takes the price on the screen from the fuel money on the screen
     ("e", "Engine off"),
     ("r", "Rev it"),
   )
-  var player = Player.new(hot_taxi(30))
+  var player = Player.riding(hot_taxi)
   player.wait(2)
   price = player.number_after("{key} {title} $")
   player.press(key.repeat(3))
@@ -30,13 +27,13 @@ test "each check takes the price on the screen from the fuel money on the screen
 }
 
 test "a check that the money won't cover is refused" {
-  var player = Player.new(hot_taxi(5))
+  var player = Player.riding(hot_taxi, fuel: 5)
   player.press("r")
   expect player.state.ride.check is none and player.fuel() == 5
 }
 
 test "the notebook lists what has been seen, and the taxi waits while it's open" {
-  var player = Player.new(hot_taxi(30))
+  var player = Player.riding(hot_taxi)
   player.wait(5)
   player.press("h")
   player.wait(5)
@@ -50,7 +47,7 @@ test "the notebook lists what has been seen, and the taxi waits while it's open"
 }
 
 test "naming both faults wins" {
-  var player = Player.new(hot_taxi(30))
+  var player = Player.riding(hot_taxi)
   player.press("n1tu")
   expect player.screen.contains("Clogged radiator, and the temperature gauge reads high?")
   player.press("\r")
@@ -65,14 +62,14 @@ test "a wrong diagnosis says which half was wrong, and what the faults were" {
     ("n1ou\r", "Right part, but not what's wrong with the gauges"),
     ("n8cb\r", "Both wrong"),
   )
-  var player = Player.new(hot_taxi(30))
+  var player = Player.riding(hot_taxi)
   player.press(keys)
   expect player.screen.contains(verdict)
   expect player.screen.contains("Clogged radiator, and the temperature gauge reads high.")
 }
 
 test "half a diagnosis isn't taken, and the marks can be changed later" {
-  var player = Player.new(hot_taxi(30))
+  var player = Player.riding(hot_taxi)
   player.press("n5t\rn")
   expect player.state.ride.outcome is none
   player.press("n1u\r")
@@ -80,14 +77,14 @@ test "half a diagnosis isn't taken, and the marks can be changed later" {
 }
 
 test "the fare is lost when the money runs out" {
-  var player = Player.new(hot_taxi(1))
+  var player = Player.riding(hot_taxi, fuel: 1)
   player.wait(10)
   player.press("n1tu\rn")
   expect player.screen.contains("Out of fuel")
 }
 
 test "f takes the next fare, but only once this one is over" {
-  var player = Player.new(hot_taxi(30))
+  var player = Player.riding(hot_taxi)
   player.press("f")
   expect player.screen.contains("Fare 1/5")
   player.press("ln1tu\rf")
@@ -96,7 +93,7 @@ test "f takes the next fare, but only once this one is over" {
 }
 
 test "the fifth verdict sums up the shift" {
-  var player = Player.new(hot_taxi(30))
+  var player = Player.riding(hot_taxi)
   player.press("n1tu\r" + "fn1tu\r".repeat(4))
   expect player.screen.contains("Shift over: 1 of 5, and $30 in tips. You may hold the spanner.")
   player.press("f")
@@ -105,7 +102,7 @@ test "the fifth verdict sums up the shift" {
 
 test "the taxi waits during a pause and on the help page" {
   (stop, sign, go) = each(("p", "Paused", "p"), ("?", "You get one try", "\r"))
-  var player = Player.new(hot_taxi(30))
+  var player = Player.riding(hot_taxi)
   player.press(stop)
   player.wait(20)
   expect player.screen.contains(sign) and player.state.ride.samples().is_empty()
@@ -115,14 +112,14 @@ test "the taxi waits during a pause and on the help page" {
 }
 
 test "asking for a check ends a pause" {
-  var player = Player.new(hot_taxi(30))
+  var player = Player.riding(hot_taxi)
   player.press("pi")
   player.wait(5)
   expect player.state.ride.finding(:check(:idle)) is not none
 }
 
 test "in a window that's too small, no fuel is burned or spent" {
-  var player = Player.new(hot_taxi(30))
+  var player = Player.riding(hot_taxi)
   player.session.resize(each((79, 24), (80, 23)))
   player.press("")
   player.press("r")
@@ -133,10 +130,10 @@ test "in a window that's too small, no fuel is burned or spent" {
 }
 
 test "two taxis whose needles agree look the same on every page, until a check parts them" {
-  one = Faults { part: :bearings, bad_gauge: BadGauge { gauge: :charge, lie: :low } }
-  other = Faults { part: :dynamo, bad_gauge: BadGauge { gauge: :oil, lie: :low } }
-  var first = Player.new(Ride.new(one, 30, :malecon))
-  var second = Player.new(Ride.new(other, 30, :malecon))
+  one = pair_of(:bearings, :charge, :low)
+  other = pair_of(:dynamo, :oil, :low)
+  var first = Player.riding(one)
+  var second = Player.riding(other)
   for keys in ["", "", "", "h", "n", "5cd", "7o", "n?", "\r", "i"] {
     expect first.styled_screen() == second.styled_screen()
     first.press(keys)
@@ -178,7 +175,7 @@ test "whatever is pressed, fuel goes only on a street or a check" (seed: u64, ch
 }
 
 test "every page can be drawn in a window of any size" (columns: u8, rows: u8) {
-  var player = Player.new(hot_taxi(30))
+  var player = Player.riding(hot_taxi)
   player.wait(1)
   player.session.resize((Int(columns), Int(rows)))
   for keys in ["", "?", "\r", "n1tu", "\r"] { player.press(keys) }
@@ -186,7 +183,7 @@ test "every page can be drawn in a window of any size" (columns: u8, rows: u8) {
 }
 
 test "a tick takes a quarter of a second, however often keys are pressed" {
-  var player = Player.new(hot_taxi(30))
+  var player = Player.riding(hot_taxi)
   for step in 1..=100 {
     player.session.advance(50ms)
     player.press("x")
@@ -196,7 +193,7 @@ test "a tick takes a quarter of a second, however often keys are pressed" {
 
 test "a check waits too, in the notebook, on the help page and in a pause" {
   (stop, go) = each(("n", "n"), ("n", "\x1b"), ("?", "\r"), ("?", "\x1b"), ("p", "p"))
-  var player = Player.new(hot_taxi(30))
+  var player = Player.riding(hot_taxi)
   player.press("i" + stop)
   player.wait(20)
   expect player.state.ride.samples().is_empty()
@@ -206,7 +203,7 @@ test "a check waits too, in the notebook, on the help page and in a pause" {
 }
 
 test "the screen says what a street costs, and what the dotted line is" {
-  var player = Player.new(hot_taxi(30))
+  var player = Player.riding(hot_taxi)
   expect player.screen.contains("Dotted: a healthy taxi.")
   player.press("?")
   price = player.number_after("drives itself, for $")
@@ -223,7 +220,7 @@ test "a shift's summary counts just the fares that were solved" {
     (4, 88, "The drivers know your name."),
     (5, 100, "The best ear in Havana."),
   )
-  var player = Player.new(hot_taxi(30))
+  var player = Player.riding(hot_taxi)
   for at, fare in Fare.all {
     player.press("f")
     expect player.screen.contains("Fare {at + 1}/5: {fare.passenger}")
