@@ -1,12 +1,12 @@
 // A lost fare brings a garage bill, which comes out of the next fare's money.
 import ./game
+import ./layout { bill_row, donor_row, keys_row, last_help_row }
 import ./player { Player, up }
 
 // The verdict's last line.
 fn Player.under_the_donor(self) -> Text {
-  lines = @screen.lines()
-  expect lines[3].starts_with(" That gauge was borrowed from")
-  lines[4].trim()
+  expect @line(donor_row).starts_with(" That gauge was borrowed from")
+  @line(bill_row).trim()
 }
 
 fn bill(amount: Int, next_fuel: Int) -> Text {
@@ -197,6 +197,6 @@ test "the help page gives the bill, and its last line still fits" {
   expect player.screen.contains(
     "A garage bill of up to $4 comes out of the next fare's fuel money."
   )
-  expect player.screen.lines()[21].ends_with("at the fifth verdict.")
-  expect player.screen.lines()[23].starts_with("enter ride")
+  expect player.line(last_help_row).ends_with("at the fifth verdict.")
+  expect player.line(keys_row).starts_with("enter ride")
 }

@@ -2,6 +2,7 @@
 import math { pi }
 import ./faults
 import ./gauges { Gauge }
+import ./layout { scene_labels_row }
 import ./player { Player, left }
 import ./ride { Ride, Sample }
 import ./scenes { Check }
@@ -129,7 +130,7 @@ fn expect_instruments(player: Player, screen_columns: Int) {
   columns = screen_columns - first_chart_column
   history = player.state.ride.samples()
   samples = latest(history, columns)
-  expect_labels(player.screen.lines()[5], samples, columns)
+  expect_labels(player.line(scene_labels_row), samples, columns)
   for gauge in Gauge.all {
     panel = panel_titled(player.screen, gauge.title)
     expect panel.low == gauge.low and panel.high == gauge.high
@@ -233,7 +234,7 @@ test "the marker is in view and on its moment's dots, and hides none, in a windo
     player.press(left)
     samples = history[at - marker_place(player.screen)..].first_items(2 * columns)
     expect samples.size >= 2 * columns - 1
-    expect_labels(player.screen.lines()[5], samples, columns)
+    expect_labels(player.line(scene_labels_row), samples, columns)
     for gauge in Gauge.all {
       panel = panel_titled(player.screen, gauge.title)
       expect_trace(panel, gauge, samples, columns)

@@ -1,4 +1,5 @@
 import extra/tui { Style }
+import ./layout { menu_row }
 import ./player { Player }
 import ./taxis { hot_taxi }
 
@@ -13,7 +14,7 @@ const price_list: [(Str, Str, Int); 5] = [
 
 // The style in which the menu lists a check.
 fn Player.menu_style(edit self, title: Str) -> Style {
-  listed = @styled_screen()[22].first_where(run => run.text.contains(title))
+  listed = @styled_screen()[menu_row].first_where(run => run.text.contains(title))
   (listed else panic("no {title} in {@screen}")).style
 }
 

@@ -1,5 +1,6 @@
 import ./engine { Part }
 import ./faults
+import ./layout { first_gauge_row, last_gauge_row, menu_row, scene_labels_row }
 import ./player { Player, down, left, right, up }
 import ./ride { Ride }
 
@@ -12,7 +13,8 @@ fn Player.is_in_the_present(self) -> Bool {
 }
 
 fn Player.has_marker(self) -> Bool {
-  @screen.lines()[6..21].any(line => line.contains("▌") or line.contains("▐"))
+  @screen.lines()[first_gauge_row..last_gauge_row + 1]
+    .any(line => line.contains("▌") or line.contains("▐"))
 }
 
 // The taxi of seed 9, paused a second after the rev that began its fare.
@@ -53,7 +55,7 @@ test "the marker goes to the start of the longest fare and back, and stops at ei
 
   player.press(up.repeat(30))
   expect player.is_looking_at("traffic, 5.00 s")
-  expect player.screen.lines()[5].starts_with(" ".repeat(19) + "╷traffic")
+  expect player.line(scene_labels_row).starts_with(" ".repeat(19) + "╷traffic")
   player.press(up)
   expect player.is_looking_at("traffic, 0.25 s")
   expect player.dials() == ["120 °C (+15)", "20 psi (0)", "6 A (0)"]
@@ -128,7 +130,8 @@ test "the fuel, the prices and the notebook stay in the present, however long th
   player.press(up.repeat(30))
   player.wait(10)
   looking = player.styled_screen()
-  expect looking[..5] == present[..5] and looking[22..] == present[22..]
+  expect looking[..scene_labels_row] == present[..scene_labels_row]
+  expect looking[menu_row..] == present[menu_row..]
   player.press("n")
   expect player.styled_screen() == notebook
   player.press("n" + down.repeat(30))

@@ -1,6 +1,7 @@
 // The faults that show only in movement, as the dials and the notebook show them.
 import ./engine { Part }
 import ./faults { Faults }
+import ./findings { read_column }
 import ./gauges { BadGauge, Gauge, Lie, Readings }
 import ./player { Player, left }
 import ./ride { Ride, Sample }
@@ -13,22 +14,18 @@ fn Player.watch(edit self, check_key: Str, gauge: Gauge) -> Map<Text, Text> {
   var seen = Map<Text, Text>()
   for quarters in 1..=20 {
     @tick()
-    seen[(F64(quarters) / 4.0).to_fixed(2)] = @dials()[Int(gauge)]
+    seen[(F64(quarters) / 4.0).to_fixed(2)] = @dial(gauge)
   }
 
   seen
 }
 
-// The three cells of a column in the notebook.
-fn Player.noted(edit self, label: Str) -> List<Text> {
+// Glances at what the notebook has for a check.
+fn Player.noted(edit self, check: Check) -> List<Text> {
   @press("n")
-  rows = @screen.lines()[1..5].map(line => {
-    line.split_text("│").map(cell => cell.words().list().join(" "))
-  })
-
+  cells = read_column(@screen, :check(check))
   @press("n")
-  column = rows[0].find(label) else panic("no column for {label}")
-  rows[1..].map(row => row[column])
+  cells
 }
 
 test "a regulator kicks the charge at idle, and a wire does with the engine off too" {
@@ -37,7 +34,7 @@ test "a regulator kicks the charge at idle, and a wire does with the engine off 
   idle = player.watch("i", :charge)
   expect idle["3.00"] == "0 A (0)" and idle["3.75"] == "0 A (0)"
   expect idle["3.25"] == "-12 A (-12)" and idle["3.50"] == "-12 A (-12)"
-  expect player.noted("idle") == ["109 +15", "20 0", "0 0"]
+  expect player.noted(:idle) == ["109 +15", "20 0", "0 0"]
 
   off = player.watch("e", :charge)
   expect off["3.00"] == "-4 A (0)" and off["3.75"] == "-4 A (0)"
@@ -56,7 +53,7 @@ test "a twitch adds to a real kick, and the verdict says how much of it was the 
   var player = Player.riding(pair_of(part, :charge, :twitches))
   expect player.watch("e", :charge)["3.25"] == during
   player.press("n1tu\r" + left.repeat(7))
-  expect player.screen.contains("Looking back: off, 3.25 s") and player.dials()[2] == afterward
+  expect player.screen.contains("Looking back: off, 3.25 s") and player.dial(:charge) == afterward
 }
 
 test "a lagging gauge is a second late across the start of a check, and rests on the truth" {
@@ -64,7 +61,7 @@ test "a lagging gauge is a second late across the start of a check, and rests on
   for _ in 0..2 { player.tick() }
   off = player.watch("e", :oil)
   expect off["1.00"] == "46 psi (+44)" and off["1.25"] == "23 psi (+22)"
-  expect player.noted("off") == ["92 0", "0 0", "-4 0"]
+  expect player.noted(:engine_off) == ["92 0", "0 0", "-4 0"]
   player.press("n7og\r")
   expect player.screen.contains("Both right!")
   expect player.screen.contains("Worn dynamo, and the oil gauge lags.")
@@ -140,7 +137,7 @@ test "the needles follow the model on any route" (
 
 test "a lagging gauge holds its first reading for a second, even if a check starts at once" {
   var player = Player.riding(pair_of(:dynamo, :oil, :lags))
-  expect player.dials()[1] == "46 psi (0)"
+  expect player.dial(:oil) == "46 psi (0)"
   off = player.watch("e", :oil)
   expect off["0.25"] == "46 psi (+23)" and off["1.00"] == "46 psi (+44)"
   expect off["1.25"] == "23 psi (+22)"

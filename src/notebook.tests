@@ -1,5 +1,7 @@
 import ./faults { Faults }
+import ./findings { row_for }
 import ./gauges { BadGauge, Readings, Truth }
+import ./layout { keys_row, prompt_row }
 import ./player { Player }
 import ./reader { Reader }
 import ./scenes { Scene }
@@ -142,12 +144,12 @@ test "a gap in the findings is dim only if it's 0" {
   player.skip(5)
   player.press("n")
   screen = player.styled_screen()
-  expect screen[2].any(run => run.text.contains("+27") and not run.style.dim)
-  expect screen[4].any(run => run.text.contains(" 0") and run.style.dim)
+  expect screen[row_for(:temperature)].any(run => run.text.contains("+27") and not run.style.dim)
+  expect screen[row_for(:charge)].any(run => run.text.contains(" 0") and run.style.dim)
 }
 
 // The line above the keys, which asks for marks while the fare is going.
-fn Player.prompt(self) -> Str { @screen.lines()[22].trim() }
+fn Player.prompt(self) -> Str { @line(prompt_row).trim() }
 
 test "a notebook that's opened after the fuel ran out says so, and takes no marks" {
   var player = Player.after("\r")
@@ -182,9 +184,9 @@ test "after a diagnosis the rest of the notebook stays, and its marks can't be c
   player.press(each("n1tu", "n2tu"))
   earlier = player.styled_screen()
   player.press("\rn5od\r")
-  expect player.styled_screen()[..22] == earlier[..22]
+  expect player.styled_screen()[..prompt_row] == earlier[..prompt_row]
   expect player.prompt().contains("this fare is over") and not player.screen.contains("…")
-  expect player.screen.lines()[23].trim() == "n back to the gauges  q quit"
+  expect player.line(keys_row).trim() == "n back to the gauges  q quit"
 }
 
 test "the ordinary notebook has one page, and knows no new fault" {
@@ -209,7 +211,7 @@ test "Tab turns the master's notebook, and each page fits and takes every mark" 
   player.press("0og")
   expect player.screen.contains(pointed_to) and player.screen.contains("Every taxi has a new fault")
   expect player.prompt() == "Chafed wire, and the oil gauge lags?"
-  expect player.screen.lines()[23].ends_with("q quit") and not player.screen.contains("…")
+  expect player.line(keys_row).ends_with("q quit") and not player.screen.contains("…")
   player.press("\r")
   expect player.screen.contains("Both right!")
 }

@@ -3,6 +3,8 @@ import extra/term_ui as ui
 import extra/tui { Frame, Run }
 import ./faults { Faults }
 import ./game { Game }
+import ./gauges { Gauge }
+import ./layout { dial_reading_rows }
 import ./ride { Ride }
 import ./scenes { Street }
 import ./shifts { Shift }
@@ -77,11 +79,15 @@ pub fn Player.buy(edit self, check_keys: Str) {
 // The screen with its colors.
 pub fn Player.styled_screen(edit self) -> List<List<Run>> { @render().runs() }
 
+pub fn Player.line(self, row: Int) -> Str { @screen.lines()[row] }
+
 // What's written under the three dials, such as "52 psi (-10)", from the top down.
 pub fn Player.dials(self) -> List<Text> {
   lines = @screen.lines()
-  [10, 15, 20].map(row => "{lines[row].cut(')').0.trim()})")
+  dial_reading_rows.map(row => "{lines[row].cut(')').0.trim()})")
 }
+
+pub fn Player.dial(self, gauge: Gauge) -> Text { @dials()[Int(gauge)] }
 
 // The first number after `label` on the screen.
 pub fn Player.number_after(self, label: Str) -> Int {

@@ -1,5 +1,6 @@
 // q asks before it throws a shift away, and going back changes nothing.
 import ./game { Game }
+import ./layout { keys_row }
 import ./player { Player }
 
 // With seed 9, this gives all five verdicts.
@@ -74,7 +75,7 @@ test "a check waits for the answer, and a pause outlasts it" {
 test "q asks on every page, and offers just y and n" {
   var player = Player.after(each(places_in_shift))
   player.press("q")
-  expect player.is_asked() and player.screen.lines()[23] == "y end it  n go back"
+  expect player.is_asked() and player.line(keys_row) == "y end it  n go back"
   player.press("y")
   expect player.session.has_quit()
 }

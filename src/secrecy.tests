@@ -5,6 +5,9 @@ import ./engine { Part }
 import ./faults { Faults }
 import ./game { Fare, Game }
 import ./gauges { Readings }
+import ./layout {
+  first_findings_row, first_gauge_row, last_findings_row, last_gauge_row, remark_row,
+}
 import ./player { Player, left, up }
 import ./scenes { Check, Street }
 import ./shifts { Shift }
@@ -13,8 +16,8 @@ import ./shifts { Shift }
 // any.
 fn shows_readings(player: Player, row: Int) -> Bool {
   match player.state.page {
-    :dashboard => 6 <= row <= 20
-    :notebook => 2 <= row <= 4
+    :dashboard => first_gauge_row <= row <= last_gauge_row
+    :notebook => first_findings_row <= row <= last_findings_row
       and scenes.all_scenes().any(scene => player.state.ride.finding(scene) is not none)
     :welcome | :help => false
   }
@@ -140,7 +143,7 @@ test "at $15, the driver says no more of a clogged radiator than of a tired oil 
   expect game.hidden_faults(player.state).part == part
   player.buy("rrh")
   expect player.fuel() == 15
-  expect player.screen.lines()[21]
+  expect player.line(remark_row)
     == " Dotted: a healthy taxi. In brackets: how far each needle is from it."
 }
 
@@ -175,7 +178,7 @@ test "after two different checks, right marks are read back as they are in anoth
     player.styled_screen()
   }) else panic("there are two")
 
-  expect first[5..] == second[5..]  // The findings are above these rows.
+  expect first[last_findings_row + 1..] == second[last_findings_row + 1..]
 }
 
 // The keys that mark the failing part, the lying gauge and its lie.

@@ -1,7 +1,6 @@
 import ./game
+import ./layout { header_row, keys_row }
 import ./player { Player }
-
-fn Player.header(self) -> Str { @screen.lines()[0] }
 
 fn Player.expect_m_to_do_nothing(edit self) {
   earlier = copy @state
@@ -11,9 +10,9 @@ fn Player.expect_m_to_do_nothing(edit self) {
 
 test "m starts a master's shift from the opening page" {
   var player = Player.after("")
-  expect player.screen.lines()[23] == "enter ride  m master's shift  q quit"
+  expect player.line(keys_row) == "enter ride  m master's shift  q quit"
   player.press("m")
-  expect player.header().starts_with(" Master 1/5: Two tourists")
+  expect player.line(header_row).starts_with(" Master 1/5: Two tourists")
   expect player.fuel() == 30
   player.wait(5)
   expect player.fuel() == 29
@@ -26,7 +25,8 @@ test "m does nothing in either shift until the fifth verdict, where m and f each
   var player = Player.after(start)
   for at, fuel in [30, 24, 19, 15, 12] {
     player.press("f")
-    expect player.header().starts_with(" {heading} {at + 1}/5: {player.state.fare.passenger} ")
+    expect player.line(header_row)
+      .starts_with(" {heading} {at + 1}/5: {player.state.fare.passenger} ")
     expect player.fuel() == fuel
     for keys in ["", "p", "?", "\rn", "n"] {
       player.press(keys)
@@ -38,12 +38,12 @@ test "m does nothing in either shift until the fifth verdict, where m and f each
   }
 
   expect player.screen.contains("Shift over: 5 of 5, and $100 in tips")
-  expect player.screen.lines()[23]
+  expect player.line(keys_row)
     == "f new shift  m master's shift  n notebook and diagnosis  ? help  q quit"
   (again, next_heading) = each(("f", "Fare"), ("m", "Master"))
   player.press(again)
-  expect player.header().starts_with(" {next_heading} 1/5: Two tourists")
-  expect player.header().contains("Solved 0  Tips $0")
+  expect player.line(header_row).starts_with(" {next_heading} 1/5: Two tourists")
+  expect player.line(header_row).contains("Solved 0  Tips $0")
   expect game.hidden_faults(player.state).is_subtle() == (again == "m")
 }
 

@@ -2,6 +2,7 @@
 // for a player who has nothing but the screen.
 import ./engine { Part }
 import ./faults { Faults }
+import ./findings { Finding, read_findings }
 import ./game { Fare, Game }
 import ./gauges { BadGauge, Gauge, Readings }
 import ./player { Player, left }
@@ -9,37 +10,6 @@ import ./reader { Reader }
 import ./scenes { Check, Scene, Street }
 import ./shifts { Shift }
 import ./taxis { pair_of }
-
-// A column of the notebook's table: where the needles rested, and their gaps from a healthy taxi's.
-data Finding { scene: Scene, needles: Readings, gaps: Readings }
-
-fn table_cells(screen: Str, row: Int) -> List<Text> {
-  screen.lines()[row].split_text("│").map(cell => "{cell.trim()}")
-}
-
-// The needle and the gap in one cell of the table, unless it's blank.
-fn read_cell(screen: Str, scene: Scene, gauge: Gauge) -> (Int, Int)? {
-  column = table_cells(screen, 1).find(scene.label()) else panic("no column for {scene}")
-  row = [2, 3, 4].first_where(at => table_cells(screen, at)[0] == gauge.title)
-  cell = table_cells(screen, row else panic("no row for {gauge}"))[column]
-  if cell.is_empty() { return none }
-
-  [needle, gap] = cell.words().filter_map(word => word.to_int()) else panic("can't read {cell}")
-  (needle, gap)
-}
-
-fn read_findings(screen: Str) -> List<Finding> {
-  scenes.all_scenes().filter_map(scene => {
-    temperature = try read_cell(screen, scene, :temperature)
-    oil = try read_cell(screen, scene, :oil)
-    charge = try read_cell(screen, scene, :charge)
-    Finding {
-      scene,
-      needles: Readings { temperature: temperature.0, oil: oil.0, charge: charge.0 },
-      gaps: Readings { temperature: temperature.1, oil: oil.1, charge: charge.1 },
-    }
-  })
-}
 
 // The gaps that the engine could really have, if this is the gauge that lies.
 fn possible_gaps(signs: Reader, finding: Finding, bad_gauge: BadGauge) -> List<Readings> {

@@ -1,3 +1,4 @@
+import ./layout { bill_row, headline_row }
 import ./player { Player }
 
 const only_the_gauge = "Right gauge, but wrong lie and wrong part."
@@ -14,9 +15,8 @@ test "the right gauge gets its credit with the wrong lie and part, and the fare 
     ("m", "1cw", only_the_gauge),
   )
   var player = Player.after("{start}n{marks}\r")
-  lines = player.screen.lines()
-  expect lines[1].trim() == expected
-  expect lines[4].trim() == "The garage's bill is $4. The next fare starts with $20."
+  expect player.line(headline_row).trim() == expected
+  expect player.line(bill_row).trim() == "The garage's bill is $4. The next fare starts with $20."
   expect player.number_after("Solved ") == 0
 }
 
