@@ -1,5 +1,5 @@
 import extra/tui { Style }
-import ./layout { menu_row }
+import ./layout { menu_row, remark_row }
 import ./player { Player }
 import ./taxis { hot_taxi }
 
@@ -89,4 +89,26 @@ test "at $0 the player has until the end of the street, and not a tick longer" {
   player.press("n1tu\r")
   if player.state.page is :notebook { player.press("n") }
   expect player.screen.contains(headline)
+}
+
+test "while a check runs the driver remarks on it, and just the lights and the heater are drawn" {
+  var player = Player.after("\r")
+  for (key, words) in [
+    ("l", "Headlights, in this sun?"),
+    ("h", "The heater! In Havana!"),
+    ("i", "I'll pull over"),
+    ("e", "Engine off, key on."),
+    ("r", "Handbrake on, foot down."),
+  ] {
+    expect not player.screen.contains("≡") and not player.screen.contains("calor")
+    player.press(key)
+    for _ in 0..5 * 4 {
+      expect player.line(remark_row).starts_with(" “{words}")
+      expect player.screen.contains("<≡≡≡≡≡≡≡≡") == (key == "l")
+      expect player.screen.contains("¡Qué calor!") == (key == "h")
+      player.tick()
+    }
+  }
+
+  expect player.fuel() == 9
 }

@@ -11,6 +11,7 @@ pub const menu_row = 22
 
 // The verdict, which takes the scenery's place. Its last row has the bill or the shift's summary.
 pub const headline_row = 1
+pub const answer_row = 2
 pub const donor_row = 3
 pub const bill_row = 4
 

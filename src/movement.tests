@@ -143,6 +143,22 @@ test "a lagging gauge holds its first reading for a second, even if a check star
   expect off["1.25"] == "23 psi (+22)"
 }
 
+test "a lagging gauge doesn't catch up in a pause" {
+  var player = Player.after("me")
+  for _ in 0..2 { player.tick() }
+  player.press("p")
+  expect player.dial(:charge) == "14 A (+14)"
+  player.wait(10)
+  expect player.dial(:charge) == "14 A (+14)"
+
+  player.press("p")
+  player.tick()
+  for (ticks, reading) in [(4, "14 A (+17)"), (5, "5 A (+9)"), (6, "0 A (+4)")] {
+    player.tick()
+    expect player.state.ride.ticks == ticks and player.dial(:charge) == reading
+  }
+}
+
 test "a twitching needle stops at the end of its dial" {
   var player = Player.riding(pair_of(:dynamo, :oil, :twitches))
   expect player.watch("e", :oil)["3.25"] == "0 psi (0)"

@@ -226,3 +226,14 @@ test "the master's notebook keeps its page until the next fare, and turns after 
   player.press("\tnfn")
   expect player.screen.contains("Which part fails?") and player.screen.contains("Marked: ? / ? / ?")
 }
+
+test "the parts' columns line up, and the master's make room for a longer title" {
+  master = Player.after("mn").screen.lines().map(line => "{line}")
+  expect master.has(" Which part fails?    On the road    In a check")
+  expect master.has(" 3 Open thermostat    cold, oil high Idling brings it back to normal.")
+  expect master.has(" 9 Sticking regulator -12 A in kicks Kicks too, except with the engine off.")
+
+  ordinary = Player.after("\rn").screen.lines().map(line => "{line}")
+  expect ordinary.has(" Which part fails?   On the road     In a check")
+  expect ordinary.has(" 3 Open thermostat   cold, oil high  Idling brings it back to normal.")
+}

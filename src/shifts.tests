@@ -1,5 +1,5 @@
 import ./game
-import ./layout { header_row, keys_row }
+import ./layout { answer_row, bill_row, donor_row, header_row, headline_row, keys_row }
 import ./player { Player }
 
 fn Player.expect_m_to_do_nothing(edit self) {
@@ -53,4 +53,45 @@ test "the ordinary shift of seed 9 keeps its five taxis" {
     player.press("fn{marks}\r")
     expect player.screen.contains("Both right!")
   }
+}
+
+// Names each taxi of seed 9's master's shift at once, and stays at the last verdict.
+fn after_a_perfect_shift() -> Player {
+  var player = Player.after("m")
+  for at, (marks, donor) in [
+    ("2cg", "a 1948 Buick"),
+    ("0og", "a Polish Fiat"),
+    ("9ob", "a Polish Fiat"),
+    ("3tw", "a Soviet tractor"),
+    ("9cb", "a 1948 Buick"),
+  ] {
+    if at > 0 { player.press("f") }
+    player.name(marks)
+    expect player.line(headline_row).starts_with(" Both right!")
+    expect player.line(donor_row) == " That gauge was borrowed from {donor}."
+  }
+
+  player
+}
+
+test "the master's shift of seed 9 keeps its five taxis, and each verdict names a gauge's donor" {
+  player = after_a_perfect_shift()
+  expect player.line(bill_row) == " Shift over: 5 of 5, and $100 in tips. The best ear in Havana."
+}
+
+test "after the fifth fare, m does nothing in the notebook or the help, and f starts afresh" {
+  var player = after_a_perfect_shift()
+  for (there, words, back) in [("n", "Notebook:", "n"), ("?", "OLD TAXI TEST DRIVE", "\r")] {
+    player.press(there)
+    expect player.screen.contains(words)
+    player.expect_m_to_do_nothing()
+    player.press(back)
+  }
+
+  player.press("f")
+  expect player.line(header_row).starts_with(" Fare 1/5") and player.fuel() == 30
+  expect player.line(header_row).contains("Solved 0  Tips $0")
+  player.name("3cb")
+  expect player.line(headline_row).starts_with(" Both wrong.")
+  expect player.line(answer_row) == " Worn water pump, and the oil gauge reads high."
 }
