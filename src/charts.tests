@@ -1,6 +1,5 @@
 // Reads the dials and the traces back off the whole screen, dot by dot, as a player would.
 import math { pi }
-import ./faults
 import ./gauges { Gauge }
 import ./layout { scene_labels_row }
 import ./player { Player, left }
@@ -142,7 +141,7 @@ fn expect_instruments(player: Player, screen_columns: Int) {
 test "in every taxi, each dial and each chart shows its own gauge, during the ride and after it" {
   set_time_limit(120s)
   part = each(Shift.ordinary.parts())
-  for hidden in faults.ordinary_pairs().filter(pair => pair.part == part) {
+  for hidden in Shift.ordinary.pairs().filter(pair => pair.part == part) {
     var player = Player.riding(hidden, street: :neptuno)
     expect_instruments(player, 80)
 

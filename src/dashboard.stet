@@ -1,12 +1,13 @@
 // The screen for the ride itself: the fuel money, the instruments and the checks on offer.
 import extra/term_ui as ui
 import extra/tui { Run }
-import ./game { Fare, Game }
+import ./game { Game }
 import ./instruments
 import ./looking_back
 import ./ride { Ride }
 import ./scenery
 import ./scenes { Check }
+import ./shifts { Fare }
 import ./style
 import ./verdict
 

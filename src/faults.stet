@@ -20,9 +20,6 @@ pub fn all_pairs() -> List<Faults> {
   pairs
 }
 
-pub fn ordinary_pairs() -> List<Faults> { all_pairs().filter(pair => not pair.is_subtle()) }
-pub fn master_pairs() -> List<Faults> { all_pairs().filter(pair => pair.is_subtle()) }
-
 // Where the needles come to rest in a scene.
 pub fn Faults.pattern(self, scene: Scene) -> Readings {
   @bad_gauge.show(Truth.at_rest(engine.settled(@part, scene)))

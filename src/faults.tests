@@ -2,8 +2,6 @@ import ./taxis { pair_of }
 
 test "every part is offered with every lie of every gauge, once" {
   expect all_pairs().size == 180 and Set.of(all_pairs()).size == 180
-  expect master_pairs().size == 84 and Set.of(ordinary_pairs() + master_pairs()).size == 180
-  expect ordinary_pairs().size == 96 and Set.of(ordinary_pairs()).size == 96
 }
 
 test "a gauge can hide a failing part" {

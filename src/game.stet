@@ -5,28 +5,12 @@ import ./faults { Faults }
 import ./gauges { BadGauge, Gauge, Lie }
 import ./ride { Ride, Sample }
 import ./scenes { Check, Street }
-import ./shifts { Shift }
+import ./shifts { Fare, Score, Shift }
 
 // `welcome` is the help page as it opens the program, before the first shift has begun.
 pub type Page = welcome | help | dashboard | notebook
 
-// The fares of a shift, in order, with their usual fuel money in pesos.
-pub table Fare | passenger: Str       | fuel: Size {
-  tourists     | "Two tourists"       | 30
-  bride        | "A late bride"       | 24
-  trumpeter    | "A trumpeter"        | 19
-  grandmother  | "Abuela and her hen" | 15
-  student      | "A broke student"    | 12
-}
-
 const usual_bill = 4
-
-// A bill leaves enough for three streets and then Rev it, or for a master, Idle and Engine off.
-// With less, some taxis would leave the player guessing.
-table least_fuel(shift: Shift) -> Size {
-  :ordinary => 9
-  :master   => 12
-}
 
 // What the garage charges for a lost fare, which may be nothing, and what that leaves for the next.
 pub data Bill { amount: Size, next_fuel: Size }
@@ -37,9 +21,6 @@ pub data Hunch { part: Part? = none, gauge: Gauge? = none, lie: Lie? = none }
 pub fn Hunch.as_faults(self) -> Faults? {
   Faults { part: try @part, bad_gauge: BadGauge { gauge: try @gauge, lie: try @lie } }
 }
-
-// `tips` is the fuel money that was left in the fares that were solved.
-pub data Score { solved: Int = 0, tips: Int = 0 }
 
 pub type Game {
   rng: random.Rng,
@@ -58,11 +39,7 @@ pub type Game {
 }
 
 fn draw_ride(edit rng: random.Rng, shift: Shift, fuel: Size) -> Ride {
-  pairs = match shift {
-    :ordinary => faults.ordinary_pairs()
-    :master => faults.master_pairs()
-  }
-
+  pairs = shift.pairs()
   hidden = pairs[rng.below(pairs.size)]
   Ride.new(hidden, fuel, Street.all[rng.below(Street.all.size)])
 }
@@ -164,8 +141,6 @@ pub fn Game.score(self) -> Score {
   Score { solved: @earlier_score.solved + 1, tips: @earlier_score.tips + @ride.fuel }
 }
 
-fn Fare.next(self) -> Fare? { Fare.all.get(Int(self) + 1) }
-
 // There's a bill once a fare is lost, unless it was the last.
 pub fn Game.bill(self) -> Bill? {
   claim (result is not none) == (@ride.outcome is some(:mistaken(_) | :stranded) and Int(@fare) < 4)
@@ -180,7 +155,7 @@ pub fn Game.bill(self) -> Bill? {
   if @ride.outcome is none or @ride.outcome == :solved { return none }
 
   usual = (try @fare.next()).fuel
-  amount = min(usual_bill, usual - least_fuel(@shift))
+  amount = min(usual_bill, usual - @shift.least_fuel)
   Bill { amount, next_fuel: usual - amount }
 }
 

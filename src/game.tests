@@ -41,7 +41,7 @@ test "a shift is five fares, and the money left in the solved ones is the tips" 
 test "a wrong diagnosis earns nothing" {
   var game = Game.new(1)
   game.ride.diagnose(
-    faults.ordinary_pairs().first_where(pair => pair != hidden_faults(game))
+    Shift.ordinary.pairs().first_where(pair => pair != hidden_faults(game))
       else panic("there are 96")
   )
   expect game.score() == Score {}
@@ -61,7 +61,7 @@ fn look_alike(a: Readings, b: Readings) -> Bool {
 }
 
 fn suspects(ride: Ride) -> List<Faults> {
-  faults.ordinary_pairs().filter(pair => scenes.all_scenes().all(scene => {
+  Shift.ordinary.pairs().filter(pair => scenes.all_scenes().all(scene => {
     if ride.finding(scene) is some(seen) { look_alike(seen, pair.pattern(scene)) } else { true }
   }))
 }
@@ -73,7 +73,7 @@ fn separates(scene: Scene, pairs: [Faults]) -> Bool {
 test "in the poorest fare, three streets leave a doubt, and one well-chosen check settles it" {
   street = each(Street.all[..Road.all.size])
   poorest = Fare.all.map(fare => fare.fuel).min() else panic("there are fares")
-  for hidden in faults.ordinary_pairs() {
+  for hidden in Shift.ordinary.pairs() {
     var ride = Ride.new(hidden, poorest, street)
     for _ in 0..3 * scenes.ticks_per_scene { ride.tick() }
     shortlist = suspects(ride)

@@ -27,7 +27,7 @@ test "every pair is won by the keys that the notebook prints beside it" {
 
 // The pairs that are one mark away from `pair`.
 fn near_misses(pair: Faults) -> List<Faults> {
-  faults.ordinary_pairs().filter(other => {
+  Shift.ordinary.pairs().filter(other => {
     agreements = [
       other.part == pair.part,
       other.bad_gauge.gauge == pair.bad_gauge.gauge,

@@ -1,6 +1,7 @@
 import ./engine { Part }
 import ./faults
 import ./gauges { Gauge }
+import ./shifts { Shift }
 import ./taxis { pair_of }
 
 const hot_and_low = pair_of(:radiator, :temperature, :low)
@@ -81,7 +82,7 @@ test "the last pesos can go on a check, which runs to its end" {
 
 test "no needle passes its pins, between any two checks" {
   first = each(Check.all)
-  for pair in faults.ordinary_pairs() {
+  for pair in Shift.ordinary.pairs() {
     var ride = Ride.new(pair, 99, :malecon)
     for second in Check.all {
       for check in [first, second] {
@@ -98,7 +99,7 @@ test "no needle passes its pins, between any two checks" {
 }
 
 test "only the true pair wins, and there's no second guess" {
-  for named in faults.ordinary_pairs() {
+  for named in Shift.ordinary.pairs() {
     var ride = Ride.new(hot_and_low, 10, :malecon)
     ride.diagnose(named)
     ride.diagnose(hot_and_low)
@@ -138,7 +139,7 @@ fn dotted_line(hidden: Faults, checks: [Check]) -> List<Readings> {
 
 test "the dotted line is the same in all 96 taxis, on every road and in every check" {
   expected = dotted_line(hot_and_low, Check.all)
-  for pair in faults.ordinary_pairs() { expect dotted_line(pair, Check.all) == expected }
+  for pair in Shift.ordinary.pairs() { expect dotted_line(pair, Check.all) == expected }
 }
 
 test "the dotted line moves just as a needle does when nothing is wrong with it" {

@@ -3,14 +3,14 @@ import random
 import extra/tui { Run }
 import ./engine { Part }
 import ./faults { Faults }
-import ./game { Fare, Game }
+import ./game { Game }
 import ./gauges { Readings }
 import ./layout {
   first_findings_row, first_gauge_row, last_findings_row, last_gauge_row, remark_row,
 }
 import ./player { Player, left, up }
 import ./scenes { Check, Street }
-import ./shifts { Shift }
+import ./shifts { Fare, Shift }
 
 // The rows that show readings: the dials and traces, and the notebook's findings once there are
 // any.
@@ -42,10 +42,6 @@ fn compare_screens(edit players: List<Player>) -> Int {
   by_needles.size
 }
 
-fn pairs_in(shift: Shift) -> List<Faults> {
-  if shift is :master { faults.master_pairs() } else { faults.ordinary_pairs() }
-}
-
 test "a shift's taxis look the same but for their readings, and wholly so if their needles agree" {
   set_time_limit(120s)
   shift = each(Shift.all)
@@ -53,7 +49,7 @@ test "a shift's taxis look the same but for their readings, and wholly so if the
   check_key = each("l", "h", "i", "e", "r")
 
   // The money is nearly gone by the end, so that the driver's warning is compared too.
-  var players = pairs_in(shift).map(pair => Player.riding(pair, fuel: 7, street: street))
+  var players = shift.pairs().map(pair => Player.riding(pair, fuel: 7, street: street))
   steps = [
     ("", 0),
     ("", 5),
@@ -97,7 +93,7 @@ fn deal(seed: u64, shift: Shift, fare: Fare, were_solved: Bool) -> Game {
 
 // A seed for each of a shift's pairs, which deals it in `fare` on `street`.
 fn seeds_for_every_pair(shift: Shift, fare: Fare, street: Street) -> List<u64> {
-  wanted = pairs_in(shift).size
+  wanted = shift.pairs().size
   var seeds = Map<Faults, u64>(), seed: u64 = 0
   while seeds.size < wanted {
     state = deal(seed, shift, fare, were_solved: false)

@@ -8,6 +8,12 @@ fn Player.expect_m_to_do_nothing(edit self) {
   expect game.are_same(@state, earlier) and not @screen.contains("m master's shift")
 }
 
+test "the two shifts share out the 180 pairs, and neither has one twice" {
+  (ordinary, master) = (Shift.ordinary.pairs(), Shift.master.pairs())
+  expect ordinary.size == 96 and Set.of(ordinary).size == 96
+  expect master.size == 84 and Set.of(ordinary + master).size == 180
+}
+
 test "m starts a master's shift from the opening page" {
   var player = Player.after("")
   expect player.line(keys_row) == "enter ride  m master's shift  q quit"

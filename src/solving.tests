@@ -3,12 +3,12 @@
 import ./engine { Part }
 import ./faults { Faults }
 import ./findings { Finding, read_findings }
-import ./game { Fare, Game }
+import ./game { Game }
 import ./gauges { BadGauge, Gauge, Readings }
 import ./player { Player, left }
 import ./reader { Reader }
 import ./scenes { Check, Scene, Street }
-import ./shifts { Shift }
+import ./shifts { Fare, Shift }
 import ./taxis { pair_of }
 
 // The gaps that the engine could really have, if this is the gauge that lies.
@@ -92,12 +92,12 @@ test "the notebook's words lead to both faults in the poorest fare, for every pa
   set_time_limit(120s)
   street = each(Street.all)
   fuel = each(poorest_fares(:ordinary))
-  for hidden in faults.ordinary_pairs() {
+  for hidden in Shift.ordinary.pairs() {
     var player = Player.riding(hidden, fuel, street)
     player.skip(3 * 5)
     player.press("n")
     signs = Reader.new(player.screen)
-    var suspects = narrow(signs, player.screen, faults.ordinary_pairs())
+    var suspects = narrow(signs, player.screen, Shift.ordinary.pairs())
     while suspects.size > 1 {
       try_a_check(edit player, signs, suspects)
       suspects = narrow(signs, player.screen, suspects)
@@ -112,7 +112,7 @@ test "the notebook's words lead to both faults in the poorest fare, for every pa
 
 test "whichever checks are bought, the notebook's words never rule out the true pair" {
   part = each(Shift.ordinary.parts())
-  for hidden in faults.ordinary_pairs().filter(pair => pair.part == part) {
+  for hidden in Shift.ordinary.pairs().filter(pair => pair.part == part) {
     // A finding can only rule pairs out, so it's enough to try all of them together.
     var player = Player.riding(hidden)
     player.skip(15)
@@ -123,7 +123,7 @@ test "whichever checks are bought, the notebook's words never rule out the true 
 
     player.press("n")
     expect read_findings(player.screen).size == scenes.all_scenes().size
-    expect narrow(Reader.new(player.screen), player.screen, faults.ordinary_pairs()) == [hidden]
+    expect narrow(Reader.new(player.screen), player.screen, Shift.ordinary.pairs()) == [hidden]
   }
 }
 
@@ -134,14 +134,14 @@ test "stopping the engine doesn't make worn bearings and a low charge gauge pass
   player.press("e")
   player.skip(5)
   player.press("n")
-  suspects = narrow(Reader.new(player.screen), player.screen, faults.ordinary_pairs())
+  suspects = narrow(Reader.new(player.screen), player.screen, Shift.ordinary.pairs())
   expect suspects.map(pair => pair.part) == [Part.bearings, :oil_pump]
 }
 
 test "each column of the notebook has what the dials showed as its scene ended, or else nothing" {
   set_time_limit(120s)
   part = each(Shift.ordinary.parts())
-  for hidden in faults.ordinary_pairs().filter(pair => pair.part == part) {
+  for hidden in Shift.ordinary.pairs().filter(pair => pair.part == part) {
     var player = Player.riding(hidden), seen = List<Finding>()
     for scene in scenes.all_scenes() {
       if scene is :check(check) { player.press(player.key_beside(check.title)) }
@@ -269,12 +269,12 @@ test "the notebook and the traces lead to both faults in the poorest master's fa
   set_time_limit(120s)
   street = each(Street.all)
   fuel = each(poorest_fares(:master))
-  for hidden in faults.master_pairs() {
+  for hidden in Shift.master.pairs() {
     var player = Player.riding(hidden, fuel, street)
     var traces = watch_three_streets(edit player)
     player.press("n")
     signs = Reader.new(player.both_pages())
-    var suspects = narrow(signs, player.screen, faults.master_pairs())
+    var suspects = narrow(signs, player.screen, Shift.master.pairs())
     suspects = narrow_by_traces(signs, traces, suspects)
     while suspects.size > 1 {
       try_a_check(edit player, signs, suspects)

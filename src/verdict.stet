@@ -1,9 +1,10 @@
 // What the player is told when a ride is over.
 import extra/term_ui as ui
 import ./faults { Faults }
-import ./game { Bill, Fare, Game }
+import ./game { Bill, Game }
 import ./gauges { Gauge }
 import ./ride { Outcome }
+import ./shifts { Fare }
 import ./style
 
 table donor(gauge: Gauge) -> Str {

@@ -1,6 +1,6 @@
-import ./faults { Faults }
-import ./game { Fare }
+import ./game
 import ./player { Player }
+import ./shifts { Fare, Shift }
 import ./taxis { hot_taxi, pair_of }
 
 test "the taxi drives itself" {
@@ -225,7 +225,7 @@ test "a shift's summary counts just the fares that were solved" {
     player.press("f")
     expect player.screen.contains("Fare {at + 1}/5: {fare.passenger}")
     hidden = game.hidden_faults(player.state)
-    wrong = faults.ordinary_pairs().first_where(pair => pair != hidden) else panic("there are 96")
+    wrong = Shift.ordinary.pairs().first_where(pair => pair != hidden) else panic("there are 96")
     player.diagnose(if at < wins { hidden } else { wrong })
   }
 
