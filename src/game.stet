@@ -1,5 +1,6 @@
 // The whole state of the game: a shift of five fares, and what the player can do in it.
 import random
+import ./bills { Bill }
 import ./engine { Part }
 import ./faults { Faults }
 import ./gauges { BadGauge, Gauge, Lie }
@@ -9,11 +10,6 @@ import ./shifts { Fare, Score, Shift }
 
 // `welcome` is the help page as it opens the program, before the first shift has begun.
 pub type Page = welcome | help | dashboard | notebook
-
-const usual_bill = 4
-
-// What the garage charges for a lost fare, which may be nothing, and what that leaves for the next.
-pub data Bill { amount: Size, next_fuel: Size }
 
 // What the player has marked in the notebook so far.
 pub data Hunch { part: Part? = none, gauge: Gauge? = none, lie: Lie? = none }
@@ -142,21 +138,17 @@ pub fn Game.score(self) -> Score {
 }
 
 // There's a bill once a fare is lost, unless it was the last.
-pub fn Game.bill(self) -> Bill? {
-  claim (result is not none) == (@ride.outcome is some(:mistaken(_) | :stranded) and Int(@fare) < 4)
-  claim if result is some(bill) {
-    bill.amount == match (@shift, @fare) {
-      (:ordinary, :grandmother) | (:master, :trumpeter) => 3
-      (:master, :grandmother) => 0
-      else => 4
-    }
+pub fn Game.bill(self) -> Bill {
+  spec is_billed = @ride.outcome is some(:mistaken(_) | :stranded) and Int(@fare) < 4
+  claim match (@shift, @fare) {
+    _ if not is_billed => result is :no_bill
+    (:ordinary, :grandmother) | (:master, :trumpeter) => result is :due(3, _)
+    (:master, :grandmother) => result is :let_off(_)
+    else => result is :due(4, _)
   }
 
-  if @ride.outcome is none or @ride.outcome == :solved { return none }
-
-  usual = (try @fare.next()).fuel
-  amount = min(usual_bill, usual - @shift.least_fuel)
-  Bill { amount, next_fuel: usual - amount }
+  if @ride.outcome is none or @ride.outcome == :solved { return :no_bill }
+  bills.for_lost_fare(@shift, @fare)
 }
 
 pub fn Game.is_shift_over(self) -> Bool { @ride.outcome is not none and @fare.next() is none }
@@ -182,12 +174,15 @@ pub fn Game.take_next_fare(edit self) {
     @ride.outcome is none and @hunch == Hunch {} and @is_driving()
   }
 
-  // It's short of its usual money by exactly the bill, and by nothing if there was none.
+  // It's short of its usual money by exactly the bill, and has what the bill said that it would.
   claim if old @ride.outcome is not none {
-    @ride.fuel == @fare.fuel - ((old self).bill()?.amount else 0)
+    match (old self).bill() {
+      :no_bill => @ride.fuel == @fare.fuel
+      :let_off(next_fuel) => @ride.fuel == @fare.fuel and @ride.fuel == next_fuel
+      :due(amount, next_fuel) => @ride.fuel == @fare.fuel - amount and @ride.fuel == next_fuel
+    }
   }
 
-  claim if (old self).bill() is some(bill) { @ride.fuel == bill.next_fuel }
   claim if old @ride.outcome is not none { Int(@fare) == (Int(old @fare) + 1) % 5 }
 
   // No run of losses leaves too little for three streets, and then the dearest checks that
@@ -209,7 +204,12 @@ pub fn Game.take_next_fare(edit self) {
   if @ride.outcome is none { return }
 
   if @fare.next() is some(next) {
-    @start_fare(@shift, next, @bill()?.next_fuel else next.fuel, @score())
+    fuel = match @bill() {
+      :no_bill => next.fuel
+      :let_off(next_fuel) | :due(_, next_fuel) => next_fuel
+    }
+
+    @start_fare(@shift, next, fuel, @score())
   } else {
     @start_shift(:ordinary)
   }

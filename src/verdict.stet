@@ -1,7 +1,8 @@
 // What the player is told when a ride is over.
 import extra/term_ui as ui
+import ./bills { Bill }
 import ./faults { Faults }
-import ./game { Bill, Game }
+import ./game { Game }
 import ./gauges { Gauge }
 import ./ride { Outcome }
 import ./shifts { Fare }
@@ -26,8 +27,13 @@ fn headline(outcome: Outcome, answer: Faults) -> Str {
   }
 }
 
-fn charge(bill: Bill) -> Text {
-  if bill.amount == 0 { "The garage lets you off." } else { "The garage's bill is ${bill.amount}." }
+fn garage_line(bill: Bill) -> Text? {
+  match bill {
+    :no_bill => none
+    :let_off(next_fuel) => "The garage lets you off. The next fare starts with ${next_fuel}."
+    :due(amount, next_fuel) =>
+      "The garage's bill is ${amount}. The next fare starts with ${next_fuel}."
+  }
 }
 
 table reputation(solved: Int) -> Str {
@@ -50,8 +56,8 @@ pub fn show(state: Game, outcome: Outcome) {
     score = state.score()
     summary = "{score.solved} of {Fare.all.size}, and ${score.tips} in tips"
     ui.label(" Shift over: {summary}. {reputation(score.solved)}", style: style.key)
-  } else if state.bill() is some(bill) {
-    ui.label(" {charge(bill)} The next fare starts with ${bill.next_fuel}.", style: style.key)
+  } else if garage_line(state.bill()) is some(line) {
+    ui.label(" {line}", style: style.key)
   } else {
     ui.label("")
   }
