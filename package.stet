@@ -5,7 +5,8 @@ limits src/main.stet
   may run nothing
 
   // Each way to change a ride has one caller, so no other page can win it or spend its money.
-  only src/game may use src/ride.Ride.new, src/ride.Ride.diagnose
+  only src/deal may use src/ride.Ride.new
+  only src/game may use src/deal.stet, src/ride.Ride.diagnose
   only src/notebook may use src/game.Game.diagnose
   only src/dashboard may use src/ride.Ride.request
   only src/view may use src/ride.Ride.tick

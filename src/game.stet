@@ -1,11 +1,12 @@
 // The whole state of the game: a shift of five fares, and what the player can do in it.
 import random
 import ./bills { Bill }
+import ./deal
 import ./engine { Part }
 import ./faults { Faults }
 import ./gauges { BadGauge, Gauge, Lie }
 import ./ride { Ride, Sample }
-import ./scenes { Check, Street }
+import ./scenes { Check }
 import ./shifts { Fare, Score, Shift }
 
 // `welcome` is the help page as it opens the program, before the first shift has begun.
@@ -34,12 +35,6 @@ pub type Game {
   pub is_asking_to_quit: Bool = false,
 }
 
-fn draw_ride(edit rng: random.Rng, shift: Shift, fuel: Size) -> Ride {
-  pairs = shift.pairs()
-  hidden = pairs[rng.below(pairs.size)]
-  Ride.new(hidden, fuel, Street.all[rng.below(Street.all.size)])
-}
-
 // A master's taxi always has a subtle fault, and an ordinary one never does.
 spec fn Game.is_fairly_dealt(self) -> Bool {
   Faults { part, bad_gauge } = @ride.true_faults()
@@ -55,7 +50,7 @@ pub fn Game.new(seed: u64) -> Game {
   claim identical(result, Game { rng: result.rng, ride: result.ride })
 
   var rng = random.new(seed)
-  first = draw_ride(edit rng, :ordinary, Fare.tourists.fuel)
+  first = deal.draw_ride(edit rng, :ordinary, Fare.tourists.fuel)
   Game { rng, ride: first }
 }
 
@@ -250,12 +245,15 @@ fn Game.start_fare(edit self, shift: Shift, fare: Fare, fuel: Size, earlier_scor
     is_asking_to_quit,
   })
 
-  @shift = shift
-  @fare = fare
-  @earlier_score = earlier_score
-  @ride = draw_ride(edit @rng, shift, fuel)
-  @hunch = Hunch {}
-  @is_notebook_turned = false
-  @page = :dashboard
-  @drive_on()
+  var rng = @rng
+  ride = deal.draw_ride(edit rng, shift, fuel)
+  self = Game {
+    rng,
+    ride,
+    shift,
+    fare,
+    earlier_score,
+    page: :dashboard,
+    is_asking_to_quit: @is_asking_to_quit,
+  }
 }

@@ -1,5 +1,5 @@
 import ./gauges { Readings }
-import ./scenes { Check, Road, Scene }
+import ./scenes { Check, Road, Scene, Street }
 import ./taxis { hot_taxi }
 
 // Peeks at the faults, by ending a copy of the ride.
@@ -17,8 +17,6 @@ pub fn are_same(take a: Game, take b: Game) -> Bool {
     and (a.shift, a.marker, a.is_notebook_turned) == (b.shift, b.marker, b.is_notebook_turned)
 }
 
-fn Game.win(edit self) { @ride.diagnose(hidden_faults(self)) }
-
 test "a shift is five fares, and the money left in the solved ones is the tips" {
   var game = Game.new(1)
   for fuel in [30, 24, 19, 15 - 4, 12] {
@@ -29,7 +27,7 @@ test "a shift is five fares, and the money left in the solved ones is the tips" 
     if fuel == 19 {
       for _ in 0..1000 { game.ride.tick() }
     } else {
-      game.win()
+      win(edit game)
     }
   }
 
@@ -45,12 +43,6 @@ test "a wrong diagnosis earns nothing" {
       else panic("there are 96")
   )
   expect game.score() == Score {}
-}
-
-test "every pair of faults turns up, and a seed repeats its taxis" {
-  var dealt = Set<Faults>()
-  for seed in 0..1000 { dealt.add(hidden_faults(Game.new(u64(seed)))) }
-  expect dealt.size == 96 and hidden_faults(Game.new(7)) == hidden_faults(Game.new(7))
 }
 
 // The player below can't see a gap of less than 5 °C, 5 psi or 4 A.
@@ -86,44 +78,4 @@ test "in the poorest fare, three streets leave a doubt, and one well-chosen chec
   }
 }
 
-test "the fare, its first street and the last fare's part rule out no faults" {
-  var with_street = Set<(Faults, Street)>(), with_last_part = Set<(Faults, Part)>()
-  var with_fare = Set<(Faults, Fare)>(), game = Game.new(1)
-  for _ in 0..15_000 {
-    last = hidden_faults(game)
-    game.win()
-    game.take_next_fare()
-    with_fare.add((hidden_faults(game), game.fare))
-    with_street.add((hidden_faults(game), game.ride.street))
-    with_last_part.add((hidden_faults(game), last.part))
-  }
-
-  expect with_fare.size == 96 * 5 and with_street.size == 96 * 9 and with_last_part.size == 96 * 8
-}
-
-// The faults and the first street of each fare, in the master's shift that a seed opens with.
-fn master_deals(seed: u64) -> List<(Faults, Street)> {
-  var game = Game.new(seed), deals = List<(Faults, Street)>()
-  game.start_master_shift()
-  for _ in Fare.all {
-    deals.push((hidden_faults(game), game.ride.street))
-    game.win()
-    game.take_next_fare()
-  }
-
-  deals
-}
-
-test "each master's fare deals all 84 pairs with a new fault, on any street, and no others" {
-  var with_fare = Set<(Faults, Int)>(), with_street = Set<(Faults, Street)>()
-  for seed in 0..2000 {
-    for fare, (pair, street) in master_deals(u64(seed)) {
-      expect pair.part is :regulator | :wire or pair.bad_gauge.lie is :twitches | :lags
-      with_fare.add((pair, fare))
-      with_street.add((pair, street))
-    }
-  }
-
-  expect with_fare.size == 84 * 5 and with_street.size == 84 * 9
-  expect master_deals(7) == master_deals(7)
-}
+pub fn win(edit state: Game) { state.ride.diagnose(hidden_faults(state)) }

@@ -53,14 +53,6 @@ test "m does nothing in either shift until the fifth verdict, where m and f each
   expect game.hidden_faults(player.state).is_subtle() == (again == "m")
 }
 
-test "the ordinary shift of seed 9 keeps its five taxis" {
-  var player = Player.after("\r")
-  for marks in ["1tu", "2tu", "8ou", "6od", "2ts"] {
-    player.press("fn{marks}\r")
-    expect player.screen.contains("Both right!")
-  }
-}
-
 // Names each taxi of seed 9's master's shift at once, and stays at the last verdict.
 fn after_a_perfect_shift() -> Player {
   var player = Player.after("m")

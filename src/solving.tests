@@ -69,7 +69,7 @@ fn least_fuel_from(state: Game) -> Size {
   var least = state.ride.fuel
   for is_won in [true, false] {
     var next = copy state
-    if is_won { next.ride.diagnose(game.hidden_faults(state)) }
+    if is_won { game.win(edit next) }
     while next.ride.outcome is none { next.ride.tick() }
     if next.is_shift_over() { continue }
 
