@@ -1,4 +1,5 @@
-// What the engine really does. Nothing here knows that a gauge can lie.
+// What the engine really does. Nothing here knows that a gauge can lie. The notebook's words for
+// these tables are in signs.stet, so change them together.
 import ./gauges { Readings }
 import ./scenes { Scene, Tick, ticks_per_scene }
 

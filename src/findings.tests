@@ -1,7 +1,10 @@
 // Reads the notebook's table of findings back off the screen.
 import ./gauges { Gauge, Readings }
 import ./layout { findings_heading_row, first_findings_row }
+import ./player { Player }
 import ./scenes { Scene }
+import ./shifts { Shift }
+import ./taxis { hot_taxi }
 
 // A column of the notebook's table: where the needles rested, and their gaps from a healthy taxi's.
 pub data Finding { scene: Scene, needles: Readings, gaps: Readings }
@@ -41,4 +44,58 @@ pub fn read_findings(screen: Str) -> List<Finding> {
       gaps: Readings { temperature: temperature.1, oil: oil.1, charge: charge.1 },
     }
   })
+}
+
+test "the notebook lists what has been seen, and the taxi waits while it's open" {
+  var player = Player.riding(hot_taxi)
+  player.wait(5)
+  player.press("h")
+  player.wait(5)
+  player.press("n")
+  player.wait(60)
+  expect player.screen.contains("Temperature │107 +27│       │       │       │ 89 +15│       │")
+  expect player.screen.contains("Oil         │ 38  -8│       │       │       │ 50   0│       │")
+  expect not player.screen.contains("…")
+  player.press("n")
+  expect player.fuel() == 26
+}
+
+test "a gap in the findings is dim only if it's 0" {
+  var player = Player.riding(hot_taxi)
+  player.skip(5)
+  player.press("n")
+  screen = player.styled_screen()
+  expect screen[row_for(:temperature)].any(run => run.text.contains("+27") and not run.style.dim)
+  expect screen[row_for(:charge)].any(run => run.text.contains(" 0") and run.style.dim)
+}
+
+test "each column of the notebook has what the dials showed as its scene ended, or else nothing" {
+  set_time_limit(120s)
+  part = each(Shift.ordinary.parts())
+  for hidden in Shift.ordinary.pairs().filter(pair => pair.part == part) {
+    var player = Player.riding(hidden), seen = List<Finding>()
+    for scene in scenes.all_scenes() {
+      if scene is :check(check) { player.press(player.key_beside(check.title)) }
+      player.skip(4)
+      player.press("n")
+      expect read_findings(player.screen) == seen
+
+      player.press("n")
+      player.skip(1)
+      dials = player.screen
+      player.press("n")
+      findings = read_findings(player.screen)
+      expect findings.size == seen.size + 1 and findings.starts_with(seen)
+      finding = findings[seen.size]
+      expect finding.scene == scene
+      for gauge in Gauge.all {
+        gap = finding.gaps.on(gauge)
+        plus = if gap > 0 { "+" } else { "" }
+        expect dials.contains(" {finding.needles.on(gauge)} {gauge.unit} ({plus}{gap})")
+      }
+
+      seen.push(finding)
+      player.press("n")
+    }
+  }
 }

@@ -1,15 +1,15 @@
-// The mechanic's notebook: what the needles have shown, how each fault gives itself away, and the
-// diagnosis that the player marks.
+// The mechanic's notebook: lays out its pages, and takes the player's marks. The table at the top
+// is drawn by findings.stet, and each fault's words are in signs.stet.
 import extra/term_ui as ui
 import extra/tui { Run }
 import ./engine { Part }
+import ./findings
 import ./game { Game, Hunch }
 import ./gauges { Gauge, Lie }
-import ./instruments
 import ./keys
-import ./ride { Outcome, Ride }
-import ./scenes
+import ./ride { Outcome }
 import ./shifts { Shift }
+import ./signs
 import ./style
 
 fn part_key(part: Part) -> Char { "1234567890".char_list()[Int(part)] }
@@ -30,58 +30,6 @@ table lie_key(lie: Lie) -> Char {
   :lags      => 'g'
 }
 
-// These put the tables in engine.stet into words. reader.tests says what each phrase means, and the
-// tests hold the engine to it.
-table road_sign(part: Part) -> Str {
-  :radiator or :water_pump   => "hot, oil low"
-  :thermostat or :fan_clutch => "cold, oil high"
-  :bearings or :oil_pump     => "oil -10"
-  :dynamo or :fan_belt       => "charge -8"
-  :regulator or :wire        => "-12 A in kicks"
-}
-
-table check_sign(part: Part) -> Str {
-  :radiator   => "The heater cures it. Revving doesn't."
-  :water_pump => "Revving cures it. The heater doesn't."
-  :thermostat => "Idling brings it back to normal."
-  :fan_clutch => "It stays cold, even at idle."
-  :bearings   => "Worse at idle. Revving cures it."
-  :oil_pump   => "Fine at idle. Worse when revved."
-  :dynamo     => "Worse with lights, but never runs hot."
-  :fan_belt   => "Worse with lights. Hot with lights or revs."
-  :regulator  => "Kicks too, except with the engine off."
-  :wire       => "Kicks too, even with the engine off."
-}
-
-// Without the amounts, a cold engine and a low thermometer would pass, in every check, for a colder
-// engine and a low oil gauge.
-const heat_hints: [Str; 2] = [
-  "Hot is +12 to +21 °C, and cold is -9 to -18 °C.",
-  "Real heat thins the oil, by 2 psi for 3 °C. A lie moves just one needle.",
-]
-
-// Without this, a stopped engine would seem to break the signs. A chafed wire does move its charge.
-table stopped_engine_hint(shift: Shift) -> Str {
-  :ordinary => "With the engine off, it stays hot or cold, but no part moves oil or charge."
-  :master   => "With the engine off, it stays hot or cold, but oil and charge rest as usual."
-}
-
-const kick_hint = "A street or check kicks at 3.25 s and 3.50 s. Parts 9 and 0 show only then."
-const lag_hint = "A lag crosses streets and checks. It holds a fare's first reading for 1 s."
-const new_fault_hint = "Every taxi has a new fault: part 9 or 0, lie w or g, or one of each."
-
-fn lie_sign(lie: Lie) -> Text {
-  errors = Gauge.all.map(gauge => "{gauge.error} {gauge.unit}").join(", ")
-  twitches = Gauge.all.map(gauge => "{gauge.twitch} {gauge.unit}").join(", ")
-  match lie {
-    :high | :low => "always by {errors}"
-    :stiff => "half as far from mid-dial"
-    :backwards => "mirrored about mid-dial"
-    :twitches => "low in every kick, by {twitches}"
-    :lags => "shows the truth of 1 s earlier"
-  }
-}
-
 table ending(outcome: Outcome) -> Str {
   :stranded    => "Out of fuel"
   :solved      => "Solved"
@@ -93,10 +41,13 @@ pub fn show(edit state: Game) {
     " Notebook: each needle's resting place, and its gap from a healthy taxi's",
     style: style.strong,
   )
-  findings(state.ride)
+  findings.show(state.ride)
   match state.shift {
-    :ordinary => ordinary_signs(state.hunch)
-    :master => master_signs(edit state)
+    :ordinary => ordinary_page(state.hunch)
+    :master => {
+      master_page(state.hunch, state.is_notebook_turned)
+      offer_other_page(edit state)
+    }
   }
 
   if state.ride.outcome is some(outcome) {
@@ -106,7 +57,7 @@ pub fn show(edit state: Game) {
   }
 }
 
-fn ordinary_signs(marks: Hunch) {
+fn ordinary_page(marks: Hunch) {
   part_list(:ordinary, marks.part)
   ui.row(() => {
     ui.column(width: :fixed(33), () => gauge_list(marks.gauge))
@@ -116,23 +67,24 @@ fn ordinary_signs(marks: Hunch) {
   ui.spacer()
 }
 
-// These take two pages. Either takes every mark, so both list the marks so far.
-fn master_signs(edit state: Game) {
-  marks = state.hunch
-  if state.is_notebook_turned {
+// The master's faults take two pages. Either takes every mark, so both list the marks so far.
+fn master_page(marks: Hunch, is_turned: Bool) {
+  if is_turned {
     gauge_list(marks.gauge)
     lie_list(:master, marks.lie)
-    hint(lag_hint)
+    hint(signs.lag_hint)
   } else {
     part_list(:master, marks.part)
   }
 
-  hint(kick_hint)
-  hint(new_fault_hint)
+  hint(signs.kick_hint)
+  hint(signs.new_fault_hint)
   ui.spacer()
   titles = [marks.part?.title, marks.gauge?.title, marks.lie?.title]
   ui.label(" Marked: {titles.map(title => "{title else "?"}").join(" / ")}")
+}
 
+fn offer_other_page(edit state: Game) {
   other_page = if state.is_notebook_turned { "the parts" } else { "the lies" }
   if ui.is_pressed(:tab, help: other_page) {
     state.is_notebook_turned = not state.is_notebook_turned
@@ -141,33 +93,8 @@ fn master_signs(edit state: Game) {
 
 fn hint(text: Str) { ui.label("   {text}", style: style.faint) }
 
-fn findings(ride: Ride) {
-  var heading: List<Run> = [Run { text: "".pad_end(13) }]
-  for scene in scenes.all_scenes() {
-    heading.push(Run { text: "│", style: style.faint })
-    heading.push(Run { text: scene.label().pad_start(7), style: style.of_scene(scene) })
-  }
-
-  ui.styled_text(heading, wraps: false)
-  for gauge in Gauge.all { ui.styled_text(findings_row(ride, gauge), wraps: false) }
-}
-
-fn findings_row(ride: Ride, gauge: Gauge) -> List<Run> {
-  var runs: List<Run> = [Run { text: " {gauge.title}".pad_end(13), style: style.of_gauge(gauge) }]
-  for scene in scenes.all_scenes() {
-    runs.push(Run { text: "│", style: style.faint })
-    if ride.finding(scene) is some(needles) {
-      gap = needles.on(gauge) - engine.healthy(scene).on(gauge)
-      gap_style = if gap == 0 { style.faint } else { style.of_gauge(gauge) }
-      runs.push(Run { text: "{needles.on(gauge)}".pad_start(3) })
-      runs.push(Run { text: instruments.signed(gap).pad_start(4), style: gap_style })
-    } else {
-      runs.push(Run { text: "".pad_end(7) })
-    }
-  }
-
-  runs
-}
+// The columns that a choice's pointer and key take, before its text.
+const key_width = 3
 
 // One line that the player can mark by its key.
 fn choice(key: Char, text: Str, is_marked: Bool) {
@@ -179,19 +106,29 @@ fn choice(key: Char, text: Str, is_marked: Bool) {
   ui.styled_text(runs, wraps: false)
 }
 
+// The widths of the parts' first two columns. The last column needs all of the rest of the screen,
+// so the master's "Sticking regulator" gets its room from the road's.
+data PartColumns { title: Size, road: Size }
+
+table part_columns(shift: Shift) -> PartColumns {
+  :ordinary => PartColumns { title: 18, road: 16 }
+  :master   => PartColumns { title: 19, road: 15 }
+}
+
 fn part_list(shift: Shift, marked: Part?) {
-  // The longest row fills the screen, so "Sticking regulator" takes its space from the next column.
-  title_width = if shift is :master { 19 } else { 18 }
-  road_width = 34 - title_width
-  heading = " Which part fails?".pad_end(3 + title_width) + "On the road".pad_end(road_width)
-  ui.label(heading + "In a check", style: style.strong)
+  columns = part_columns(shift)
+
+  // The question starts above the keys, and runs on over the titles.
+  question = " Which part fails?".pad_end(key_width + columns.title)
+  ui.label(question + "On the road".pad_end(columns.road) + "In a check", style: style.strong)
   for part in shift.parts() {
-    text = part.title.pad_end(title_width) + road_sign(part).pad_end(road_width) + check_sign(part)
-    choice(part_key(part), text, marked == part)
+    title = part.title.pad_end(columns.title)
+    on_road = signs.on_road(part).pad_end(columns.road)
+    choice(part_key(part), title + on_road + signs.in_check(part), marked == part)
   }
 
-  for text in heat_hints { hint(text) }
-  hint(stopped_engine_hint(shift))
+  for text in signs.heat_hints { hint(text) }
+  hint(signs.stopped_engine_hint(shift))
 }
 
 fn gauge_list(marked: Gauge?) {
@@ -203,15 +140,14 @@ fn gauge_list(marked: Gauge?) {
 }
 
 fn lie_list(shift: Shift, marked: Lie?) {
-  // Without the hint, worn bearings behind a low oil gauge would seem no worse at idle.
   heading: List<Run> = [
     Run { text: " How?   ", style: style.strong },
-    Run { text: "A needle stops at the end of its dial.", style: style.faint },
+    Run { text: signs.pin_hint, style: style.faint },
   ]
 
   ui.styled_text(heading, wraps: false)
   for lie in shift.lies() {
-    choice(lie_key(lie), lie.title.pad_end(14) + lie_sign(lie), marked == lie)
+    choice(lie_key(lie), lie.title.pad_end(14) + signs.of_lie(lie), marked == lie)
   }
 }
 

@@ -138,37 +138,6 @@ test "stopping the engine doesn't make worn bearings and a low charge gauge pass
   expect suspects.map(pair => pair.part) == [Part.bearings, :oil_pump]
 }
 
-test "each column of the notebook has what the dials showed as its scene ended, or else nothing" {
-  set_time_limit(120s)
-  part = each(Shift.ordinary.parts())
-  for hidden in Shift.ordinary.pairs().filter(pair => pair.part == part) {
-    var player = Player.riding(hidden), seen = List<Finding>()
-    for scene in scenes.all_scenes() {
-      if scene is :check(check) { player.press(player.key_beside(check.title)) }
-      player.skip(4)
-      player.press("n")
-      expect read_findings(player.screen) == seen
-
-      player.press("n")
-      player.skip(1)
-      dials = player.screen
-      player.press("n")
-      findings = read_findings(player.screen)
-      expect findings.size == seen.size + 1 and findings.starts_with(seen)
-      finding = findings[seen.size]
-      expect finding.scene == scene
-      for gauge in Gauge.all {
-        gap = finding.gaps.on(gauge)
-        plus = if gap > 0 { "+" } else { "" }
-        expect dials.contains(" {finding.needles.on(gauge)} {gauge.unit} ({plus}{gap})")
-      }
-
-      seen.push(finding)
-      player.press("n")
-    }
-  }
-}
-
 // The needles at 1.00 s, 3.50 s, 3.75 s and 4.50 s of a scene, and where they came to rest.
 data Trace {
   early: Readings,

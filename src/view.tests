@@ -32,20 +32,6 @@ test "a check that the money won't cover is refused" {
   expect player.state.ride.check is none and player.fuel() == 5
 }
 
-test "the notebook lists what has been seen, and the taxi waits while it's open" {
-  var player = Player.riding(hot_taxi)
-  player.wait(5)
-  player.press("h")
-  player.wait(5)
-  player.press("n")
-  player.wait(60)
-  expect player.screen.contains("Temperature │107 +27│       │       │       │ 89 +15│       │")
-  expect player.screen.contains("Oil         │ 38  -8│       │       │       │ 50   0│       │")
-  expect not player.screen.contains("…")
-  player.press("n")
-  expect player.fuel() == 26
-}
-
 test "naming both faults wins" {
   var player = Player.riding(hot_taxi)
   player.press("n1tu")
