@@ -96,8 +96,16 @@ fn approach(value: Int, target: Int, slowness: Int) -> Int {
   value + gap.sign() * gap.abs().ceil_div(slowness)
 }
 
-// The furthest that the temperature can be from rest, after each number of a scene's ticks. Then
-// the same for the oil and the charge.
+// The furthest that the temperature (slow), or the oil or the charge (quick), can be from rest
+// after each number of a scene's ticks. Only the claims use these, and any lists will do in which:
+// - The first entry covers the way from either end of a dial to any `settled` value, since a scene
+//   can begin anywhere. Today that's 81 °C, and 80 psi.
+// - Each later entry covers what `advance` can leave of the one before it. The slow gap loses a
+//   fifth, rounded up, and 93 is the most that this closes in time. The quick gap loses a half, but
+//   not during a `surge`, which pulls the oil 7 psi from rest. The run of 9s allows for those.
+// - The last four entries are 0, since a lagging needle is four ticks late.
+// If `stet prove` refuses a claim about them after a change to a dial, a table above or `advance`,
+// work them out again in that order. If they can't reach 0 in time, the engine has to move faster.
 const slow_gaps: [Int; 20] = [93, 74, 59, 47, 37, 29, 23, 18, 14, 11, 8, 6, 4, 3, 2, 1, 0, 0, 0, 0]
 const quick_gaps: [Int; 20] = [80, 40, 20, 10, 9, 9, 9, 9, 9, 9, 9, 9, 9, 4, 2, 1, 0, 0, 0, 0]
 

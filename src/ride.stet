@@ -5,7 +5,7 @@ part ride_lemmas
 
 import ./engine
 import ./faults { Faults }
-import ./gauges { BadGauge, Readings, Truth }
+import ./gauges { BadGauge, Gauge, Readings, Truth }
 import ./scenes { Check, Scene, Street, Tick, ticks_per_scene, ticks_per_second }
 
 // `mistaken` holds what the player named.
@@ -22,6 +22,11 @@ spec fn EngineSample.is_within_dials(self) -> Bool {
 // The same tick, as the player sees it. The needles are compared with `reference`, which is a
 // healthy taxi during the ride, and what this engine really did once the ride is over.
 pub data Sample { scene: Scene, tick: Tick, needles: Readings, reference: Readings }
+
+// These two are for the claims below. The first is the most amps that any part takes in a kick. The
+// second is the tick that ends at 4.00 s, which a lagging needle shows as the scene ends.
+const largest_kick = 12
+const first_settled_tick = 15
 
 pub type Ride {
   faults: Faults,
@@ -45,11 +50,11 @@ pub type Ride {
   claim @latest.is_within_dials() and every sample in @history { sample.is_within_dials() }
 
   // There's room on the dial for a kick.
-  claim @smooth.is_within_dials() and @smooth.charge >= -18
+  claim @smooth.is_within_dials() and @smooth.charge - largest_kick >= Gauge.charge.low
 
   // The engine is on its way to rest, and from 4.00 s of a scene on, it has been there.
   claim engine.is_settling(@smooth, @resting(), @ticks) and @ticks <= @history.size
-  claim every at in @history.size - @ticks + 15..@history.size {
+  claim every at in @history.size - @ticks + first_settled_tick..@history.size {
     @history[at].actual.now == @resting()
   }
 
@@ -138,7 +143,7 @@ pub fn Ride.request(edit self, check: Check) {
     @fuel == old @fuel - check.cost and @check == check and @ticks == 0
   }
 
-  claim @street == old @street and @outcome == old @outcome and @faults == old @faults
+  // Nothing else changes.
   claim identical(self, Ride { ..old self, fuel: @fuel, check: @check, ticks: @ticks })
   claim if fails { identical(self, old self) }
   claim never panics
