@@ -39,7 +39,11 @@ pub fn show(edit state: Game) {
   }
 
   instruments.show(state.ride.samples(), state.moment(), state.marker)
-  if state.ride.outcome is none { offer_checks(edit state) } else { offer_next_fare(edit state) }
+  if state.ride.outcome is none {
+    controls_during_ride(edit state)
+  } else {
+    controls_after_ride(edit state)
+  }
 }
 
 fn header(state: Game) {
@@ -62,7 +66,8 @@ fn header(state: Game) {
   })
 }
 
-fn offer_checks(edit state: Game) {
+// The two rows under the instruments, and their keys.
+fn controls_during_ride(edit state: Game) {
   if state.is_paused {
     words = looking_back.caption(state) else "“Take your time. It isn't burning anything.”"
     looking_back.offer(edit state, "Paused. {words}")
@@ -70,6 +75,17 @@ fn offer_checks(edit state: Game) {
     remark(state.ride)
   }
 
+  offer_checks(edit state)
+  offer_pause(edit state)
+}
+
+fn controls_after_ride(edit state: Game) {
+  ui.label(" Dotted: what the engine really did. In brackets: the lie.", style: style.faint)
+  looking_back.offer(edit state, looking_back.caption(state) else "")
+  offer_next_fare(edit state)
+}
+
+fn offer_checks(edit state: Game) {
   check_menu(state.ride)
   for check in Check.all {
     if ui.is_pressed(:char(key_for(check))) {
@@ -78,23 +94,23 @@ fn offer_checks(edit state: Game) {
       state.drive_on()
     }
   }
+}
 
+fn offer_pause(edit state: Game) {
   if ui.is_pressed(:char('p'), help: if state.is_paused { "drive on" } else { "pause" }) {
     if state.is_paused { state.drive_on() } else { state.pause() }
   }
 }
 
 fn offer_next_fare(edit state: Game) {
-  ui.label(" Dotted: what the engine really did. In brackets: the lie.", style: style.faint)
-  looking_back.offer(edit state, looking_back.caption(state) else "")
   help = if state.is_shift_over() { "new shift" } else { "next fare" }
   if ui.is_pressed(:char('f'), help: help) { state.take_next_fare() }
 }
 
-fn remark(state: Ride) {
-  if state.check is some(running) {
+fn remark(ride: Ride) {
+  if ride.check is some(running) {
     ui.label(" {driver_says(running)}")
-  } else if state.fuel <= low_fuel {
+  } else if ride.fuel <= low_fuel {
     ui.label(" “We're running on fumes. Tell me what's wrong with her, now!”", style: style.bad)
   } else {
     ui.label(
@@ -104,10 +120,10 @@ fn remark(state: Ride) {
   }
 }
 
-fn check_menu(state: Ride) {
+fn check_menu(ride: Ride) {
   var runs = List<Run>()
   for check in Check.all {
-    is_offered = state.refusal(check) is none
+    is_offered = ride.refusal(check) is none
     runs.push(Run {
       text: " {key_for(check)} ",
       style: if is_offered { style.key } else { style.faint },
@@ -115,7 +131,7 @@ fn check_menu(state: Ride) {
 
     runs.push(Run {
       text: "{check.title} ${check.cost} ",
-      style: if state.check == check {
+      style: if ride.check == check {
         style.chosen
       } else if is_offered {
         style.plain

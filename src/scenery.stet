@@ -52,30 +52,30 @@ table exhaust(scene: Scene) -> [Str; 2] {
   else                => ["o . ", " o ."]
 }
 
-pub fn show(state: Ride) {
-  ui.canvas(height: :fixed(4), (edit frame) => draw(edit frame, state))
+pub fn show(ride: Ride) {
+  ui.canvas(height: :fixed(4), (edit frame) => draw(edit frame, ride))
 }
 
 fn draw_repeating(edit frame: Frame, row: Int, pattern: Str, distance: Int, look: Style) {
   frame.put(-(distance % pattern.size), row, pattern.repeat(frame.columns / pattern.size + 2), look)
 }
 
-fn draw(edit frame: Frame, state: Ride) {
-  road = state.street.road
-  distance = state.samples().sum(sample => speed(sample.scene))
+fn draw(edit frame: Frame, ride: Ride) {
+  road = ride.street.road
+  distance = ride.samples().sum(sample => speed(sample.scene))
   for row, pattern in backdrop(road) {
     draw_repeating(edit frame, row, pattern, distance, backdrop_style(road))
   }
 
   draw_repeating(edit frame, 3, "======  ", distance, style.faint)
-  frame.put(0, 3, " {state.street.title} ", style.strong)
+  frame.put(0, 3, " {ride.street.title} ", style.strong)
 
   for row, (indent, line) in taxi {
     frame.put(taxi_column + indent - 1, row, " {line} ", taxi_style)
   }
 
-  smoke = exhaust(state.scene())[state.ticks % 2]
+  smoke = exhaust(ride.scene())[ride.ticks % 2]
   frame.put(taxi_column - smoke.size - 1, 2, " {smoke}", style.plain)
-  if state.check == :headlights { frame.put(taxi_column + 18, 2, "<≡≡≡≡≡≡≡≡", style.key) }
-  if state.check == :heater { frame.put(taxi_column + 14, 0, " ¡Qué calor! ", style.bad) }
+  if ride.check == :headlights { frame.put(taxi_column + 18, 2, "<≡≡≡≡≡≡≡≡", style.key) }
+  if ride.check == :heater { frame.put(taxi_column + 14, 0, " ¡Qué calor! ", style.bad) }
 }

@@ -1,25 +1,25 @@
 import ./taxis { hot_taxi }
 
-fn picture(state: Ride) -> Text {
+fn picture(ride: Ride) -> Text {
   var frame = Frame.new((80, 4))
-  draw(edit frame, state)
+  draw(edit frame, ride)
   frame.text()
 }
 
 // The part of the picture that's well ahead of the taxi.
-fn view_ahead(state: Ride) -> List<Text> {
-  picture(state).lines().map(line => "{line.pad_end(80)[50..]}")
+fn view_ahead(ride: Ride) -> List<Text> {
+  picture(ride).lines().map(line => "{line.pad_end(80)[50..]}")
 }
 
 test "the street goes by while the taxi drives, and stands still while it idles" {
-  var state = Ride.new(hot_taxi, 30, :neptuno)
-  start = view_ahead(state)
-  state.tick()
-  moved = view_ahead(state)
-  state.request(:idle)
-  state.tick()
-  expect moved != start and view_ahead(state) == moved
-  expect picture(state).contains("TAXI") and picture(state).contains("Calle Neptuno")
+  var ride = Ride.new(hot_taxi, 30, :neptuno)
+  start = view_ahead(ride)
+  ride.tick()
+  moved = view_ahead(ride)
+  ride.request(:idle)
+  ride.tick()
+  expect moved != start and view_ahead(ride) == moved
+  expect picture(ride).contains("TAXI") and picture(ride).contains("Calle Neptuno")
 }
 
 test "a backdrop's rows stay in step" {

@@ -1,4 +1,5 @@
-// Which page is on the screen, and the keys that move between pages.
+// The whole screen: which page is on it, the keys that move between pages, and the clock that
+// drives the taxi. In place of a page, it can ask for a larger window, or ask before quitting.
 import extra/term_ui as ui
 import ./dashboard
 import ./game { Game }
