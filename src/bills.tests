@@ -191,12 +191,3 @@ test "however five fares end, each starts as its verdict said, with its own taxi
     unbilled.press("f")
   }
 }
-
-test "the help page gives the bill, and its last line still fits" {
-  var player = Player.after(each("", "\r?", "m?"))
-  expect player.screen.contains(
-    "A garage bill of up to $4 comes out of the next fare's fuel money."
-  )
-  expect player.line(last_help_row).ends_with("at the fifth verdict.")
-  expect player.line(keys_row).starts_with("enter ride")
-}

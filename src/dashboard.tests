@@ -1,4 +1,6 @@
+// The fuel money on the screen: what checks and streets cost, and what the driver says of them.
 import extra/tui { Style }
+import ./game
 import ./layout { menu_row, remark_row }
 import ./player { Player }
 import ./taxis { hot_taxi }
@@ -28,7 +30,12 @@ test "with any amount of money, a check is offered and charged as shown, or is d
     expect is_offered == (price <= fuel)
 
     player.press(key)
-    expect (player.state.ride.check?.title == title) == is_offered
+    expect if is_offered {
+      player.state.ride.check?.title == title
+    } else {
+      player.state.ride.check is none
+    }
+
     expect player.fuel() == if is_offered { fuel - price } else { fuel }
   }
 }
@@ -36,7 +43,8 @@ test "with any amount of money, a check is offered and charged as shown, or is d
 test "while a check runs, the others are dim, and asking for one costs nothing" {
   (key, title, price) = each(price_list)
   var player = Player.riding(hot_taxi)
-  player.press(key)
+  player.wait(each(0, 2))
+  player.press(key.repeat(each(1, 3)))
   for _ in 0..5 {
     for (other_key, other_title, _) in price_list {
       player.press(other_key)
@@ -56,6 +64,13 @@ test "no check can be bought where its price isn't on the screen" {
   expect not player.screen.contains("Rev it")
   player.press("lhier")
   expect player.state.ride.check is none and player.state.ride.fuel == 30
+}
+
+test "asking for a check ends a pause" {
+  var player = Player.riding(hot_taxi)
+  player.press("pi")
+  player.wait(5)
+  expect player.state.ride.finding(:check(:idle)) is not none
 }
 
 test "a check that's refused doesn't end a pause" {
@@ -91,6 +106,42 @@ test "at $0 the player has until the end of the street, and not a tick longer" {
   expect player.screen.contains(headline)
 }
 
+test "the fare is lost when the money runs out" {
+  var player = Player.riding(hot_taxi, fuel: 1)
+  player.wait(10)
+  player.press("n1tu\rn")
+  expect player.screen.contains("Out of fuel")
+}
+
+// A choice is one of the keys that the page listens for, apart from q, or else a second's wait.
+type Choices = List<u8> where it.size <= 80
+
+test "whatever is pressed, fuel goes only on a street or a check" (seed: u64, choices: Choices) {
+  var player = Player.new(Game.new(seed).ride)
+  player.press("n1tu")  // With a diagnosis marked, random keys can reach the verdict.
+  for choice in choices {
+    earlier = copy player.state
+    events = player.session.active_events().filter(event => event != :key(:char('q'), :plain))
+    is_waiting = choice % 4 == 0
+    if is_waiting {
+      player.wait(1)
+    } else {
+      player.session.send_event(events[choice / 4 % events.size])
+    }
+
+    player.press("")
+    if player.state.fare != earlier.fare {
+      expect earlier.ride.outcome is not none
+      continue
+    }
+
+    ride = player.state.ride
+    for_street = if ride.street == earlier.ride.street { 0 } else { 1 }
+    for_check = if earlier.ride.check is none { ride.check?.cost else 0 } else { 0 }
+    expect ride.fuel == earlier.ride.fuel - for_street - for_check
+  }
+}
+
 test "while a check runs the driver remarks on it, and just the lights and the heater are drawn" {
   var player = Player.after("\r")
   for (key, words) in [
@@ -111,4 +162,11 @@ test "while a check runs the driver remarks on it, and just the lights and the h
   }
 
   expect player.fuel() == 9
+}
+
+test "the dashboard says what the dotted line is, during the ride and after it" {
+  var player = Player.riding(hot_taxi)
+  expect player.screen.contains("Dotted: a healthy taxi.")
+  player.name("1tu")
+  expect player.screen.contains("Dotted: what the engine really did")
 }

@@ -11,6 +11,7 @@ import ./layout {
 import ./player { Player, left, up }
 import ./scenes { Check, Street }
 import ./shifts { Fare, Shift }
+import ./taxis { pair_of }
 
 // The rows that show readings: the dials and traces, and the notebook's findings once there are
 // any.
@@ -40,6 +41,22 @@ fn compare_screens(edit players: List<Player>) -> Int {
   }
 
   by_needles.size
+}
+
+test "two taxis whose needles agree look the same on every page, until a check parts them" {
+  one = pair_of(:bearings, :charge, :low)
+  other = pair_of(:dynamo, :oil, :low)
+  var first = Player.riding(one)
+  var second = Player.riding(other)
+  for keys in ["", "", "", "h", "n", "5cd", "7o", "n?", "\r", "i"] {
+    expect first.styled_screen() == second.styled_screen()
+    first.press(keys)
+    second.press(keys)
+    first.wait(5)
+    second.wait(5)
+  }
+
+  expect first.screen != second.screen
 }
 
 test "a shift's taxis look the same but for their readings, and wholly so if their needles agree" {

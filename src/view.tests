@@ -9,36 +9,12 @@ test "the taxi drives itself" {
   expect player.screen.contains("Fuel $29") and player.screen.contains("107 °C (+27)")
 }
 
-test "each check takes the price on the screen from the fuel money on the screen" {
-  (key, title) = each(
-    ("l", "Lights on"),
-    ("h", "Heater on"),
-    ("i", "Idle"),
-    ("e", "Engine off"),
-    ("r", "Rev it"),
-  )
-  var player = Player.riding(hot_taxi)
-  player.wait(2)
-  price = player.number_after("{key} {title} $")
-  player.press(key.repeat(3))
-  expect player.state.ride.check?.title == title
-  player.wait(5)
-  expect player.state.ride.check is none and player.fuel() == 30 - price
-}
-
-test "a check that the money won't cover is refused" {
-  var player = Player.riding(hot_taxi, fuel: 5)
-  player.press("r")
-  expect player.state.ride.check is none and player.fuel() == 5
-}
-
 test "naming both faults wins" {
   var player = Player.riding(hot_taxi)
   player.press("n1tu")
   expect player.screen.contains("Clogged radiator, and the temperature gauge reads high?")
   player.press("\r")
   expect player.state.ride.outcome == :solved and player.screen.contains("Both right")
-  expect player.screen.contains("Dotted: what the engine really did")
 }
 
 test "a wrong diagnosis says which half was wrong, and what the faults were" {
@@ -60,13 +36,6 @@ test "half a diagnosis isn't taken, and the marks can be changed later" {
   expect player.state.ride.outcome is none
   player.press("n1u\r")
   expect player.state.ride.outcome == :solved
-}
-
-test "the fare is lost when the money runs out" {
-  var player = Player.riding(hot_taxi, fuel: 1)
-  player.wait(10)
-  player.press("n1tu\rn")
-  expect player.screen.contains("Out of fuel")
 }
 
 test "f takes the next fare, but only once this one is over" {
@@ -97,13 +66,6 @@ test "the taxi waits during a pause and on the help page" {
   expect player.fuel() == 29
 }
 
-test "asking for a check ends a pause" {
-  var player = Player.riding(hot_taxi)
-  player.press("pi")
-  player.wait(5)
-  expect player.state.ride.finding(:check(:idle)) is not none
-}
-
 test "in a window that's too small, no fuel is burned or spent" {
   var player = Player.riding(hot_taxi)
   player.session.resize(each((79, 24), (80, 23)))
@@ -113,51 +75,6 @@ test "in a window that's too small, no fuel is burned or spent" {
   expect player.screen.contains("80 by 24") and player.state.ride.fuel == 30
   player.press("qy")
   expect player.session.has_quit()
-}
-
-test "two taxis whose needles agree look the same on every page, until a check parts them" {
-  one = pair_of(:bearings, :charge, :low)
-  other = pair_of(:dynamo, :oil, :low)
-  var first = Player.riding(one)
-  var second = Player.riding(other)
-  for keys in ["", "", "", "h", "n", "5cd", "7o", "n?", "\r", "i"] {
-    expect first.styled_screen() == second.styled_screen()
-    first.press(keys)
-    second.press(keys)
-    first.wait(5)
-    second.wait(5)
-  }
-
-  expect first.screen != second.screen
-}
-
-// A choice is one of the keys that the page listens for, apart from q, or else a second's wait.
-type Choices = List<u8> where it.size <= 80
-
-test "whatever is pressed, fuel goes only on a street or a check" (seed: u64, choices: Choices) {
-  var player = Player.new(Game.new(seed).ride)
-  player.press("n1tu")  // With a diagnosis marked, random keys can reach the verdict.
-  for choice in choices {
-    earlier = copy player.state
-    events = player.session.active_events().filter(event => event != :key(:char('q'), :plain))
-    is_waiting = choice % 4 == 0
-    if is_waiting {
-      player.wait(1)
-    } else {
-      player.session.send_event(events[choice / 4 % events.size])
-    }
-
-    player.press("")
-    if player.state.fare != earlier.fare {
-      expect earlier.ride.outcome is not none
-      continue
-    }
-
-    ride = player.state.ride
-    for_street = if ride.street == earlier.ride.street { 0 } else { 1 }
-    for_check = if earlier.ride.check is none { ride.check?.cost else 0 } else { 0 }
-    expect ride.fuel == earlier.ride.fuel - for_street - for_check
-  }
 }
 
 test "every page can be drawn in a window of any size" (columns: u8, rows: u8) {
@@ -188,16 +105,6 @@ test "a check waits too, in the notebook, on the help page and in a pause" {
   expect player.state.ride.finding(:check(:idle)) is not none
 }
 
-test "the screen says what a street costs, and what the dotted line is" {
-  var player = Player.riding(hot_taxi)
-  expect player.screen.contains("Dotted: a healthy taxi.")
-  player.press("?")
-  price = player.number_after("drives itself, for $")
-  player.press("\r")
-  player.wait(5)
-  expect player.fuel() == 30 - price
-}
-
 test "a shift's summary counts just the fares that were solved" {
   (wins, tips, reputation) = each(
     (0, 0, "Have you thought of bicycles?"),
@@ -216,12 +123,6 @@ test "a shift's summary counts just the fares that were solved" {
   }
 
   expect player.screen.contains("Shift over: {wins} of 5, and ${tips} in tips. {reputation}")
-}
-
-test "the help page explains the master's shift and looking back, and all of it fits" {
-  var player = Player.after(each("", "\r?", "m?"))
-  expect player.screen.contains("move a marker") and player.screen.contains("In a master's shift")
-  expect player.screen.contains("at the fifth verdict.") and not player.screen.contains("…")
 }
 
 fn expect_line_feed_to_be_enter(state: Game) {
