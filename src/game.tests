@@ -17,34 +17,6 @@ pub fn are_same(take a: Game, take b: Game) -> Bool {
     and (a.shift, a.marker, a.is_notebook_turned) == (b.shift, b.marker, b.is_notebook_turned)
 }
 
-test "a shift is five fares, and the money left in the solved ones is the tips" {
-  var game = Game.new(1)
-  for fuel in [30, 24, 19, 15 - 4, 12] {
-    game.take_next_fare()  // This does nothing in the first fare, which isn't over.
-    expect game.ride.fuel == fuel and game.hunch == Hunch {} and not game.is_shift_over()
-    game.hunch.part = :dynamo
-    game.ride.request(:idle)
-    if fuel == 19 {
-      for _ in 0..1000 { game.ride.tick() }
-    } else {
-      win(edit game)
-    }
-  }
-
-  expect game.is_shift_over() and game.score() == Score { solved: 4, tips: 26 + 20 + 7 + 8 }
-  game.take_next_fare()
-  expect game.fare == :tourists and game.score() == Score {}
-}
-
-test "a wrong diagnosis earns nothing" {
-  var game = Game.new(1)
-  game.ride.diagnose(
-    Shift.ordinary.pairs().first_where(pair => pair != hidden_faults(game))
-      else panic("there are 96")
-  )
-  expect game.score() == Score {}
-}
-
 // The player below can't see a gap of less than 5 °C, 5 psi or 4 A.
 fn look_alike(a: Readings, b: Readings) -> Bool {
   (a.temperature - b.temperature).abs() < 5

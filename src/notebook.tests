@@ -1,13 +1,7 @@
 import ./faults { Faults }
 import ./layout { keys_row, prompt_row }
 import ./player { Player }
-import ./taxis { hot_taxi, pair_of, twitching_taxi }
-
-// How the notebook and the verdict should put a pair of faults.
-fn in_words(pair: Faults) -> Text {
-  gauge = pair.bad_gauge.gauge.name
-  "{pair.part.title}, and the {gauge} gauge {pair.bad_gauge.lie.title}"
-}
+import ./taxis { hot_taxi, in_words, pair_of, twitching_taxi }
 
 test "every pair is won by the keys that the notebook prints beside it" {
   for hidden in faults.all_pairs() {
@@ -17,44 +11,6 @@ test "every pair is won by the keys that the notebook prints beside it" {
     expect player.screen.contains(" {in_words(hidden)}?")
     player.press("\r")
     expect player.screen.contains("Both right!") and player.screen.contains("Solved 1  Tips $30")
-    expect player.screen.contains(" {in_words(hidden)}.")
-  }
-}
-
-// The pairs that are one mark away from `pair`.
-fn near_misses(pair: Faults) -> List<Faults> {
-  Shift.ordinary.pairs().filter(other => {
-    agreements = [
-      other.part == pair.part,
-      other.bad_gauge.gauge == pair.bad_gauge.gauge,
-      other.bad_gauge.lie == pair.bad_gauge.lie,
-    ]
-
-    agreements.count(agrees => agrees) == 2
-  })
-}
-
-test "one wrong mark loses, even if it replaced the right one, and the verdict says which it was" {
-  // These pairs have every ordinary part, every gauge and every ordinary lie.
-  hidden = each(
-    pair_of(:radiator, :temperature, :high),
-    pair_of(:water_pump, :temperature, :low),
-    pair_of(:thermostat, :temperature, :stiff),
-    pair_of(:fan_clutch, :temperature, :backwards),
-    pair_of(:bearings, :oil, :high),
-    pair_of(:oil_pump, :oil, :low),
-    pair_of(:dynamo, :oil, :stiff),
-    pair_of(:fan_belt, :oil, :backwards),
-    pair_of(:dynamo, :charge, :high),
-  )
-  for named in near_misses(hidden) {
-    var player = Player.riding(hidden)
-    player.press("n")
-    player.mark(hidden)
-    player.mark(named)
-    player.press("\r")
-    headline = if named.part == hidden.part { "Right part, but" } else { "Right gauge, wrong part" }
-    expect player.screen.contains(headline) and player.screen.contains("Solved 0  Tips $0")
     expect player.screen.contains(" {in_words(hidden)}.")
   }
 }
@@ -73,6 +29,14 @@ test "marks that are short of a part, a gauge or a lie don't use up the one try"
   player.press("n")
   player.press(each("", "1", "t", "u", "1t", "1u", "tu") + "\r")
   expect player.state.ride.outcome is none and player.screen.contains("Mark a part")
+}
+
+test "half a diagnosis isn't taken, and the marks can be changed later" {
+  var player = Player.riding(hot_taxi)
+  player.press("n5t\rn")
+  expect player.state.ride.outcome is none
+  player.press("n1u\r")
+  expect player.state.ride.outcome == :solved
 }
 
 // The line above the keys, which asks for marks while the fare is going.

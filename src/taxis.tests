@@ -12,3 +12,9 @@ pub const hot_taxi = pair_of(:radiator, :temperature, :high)
 
 // The same for a master's shift. The keys 1tw name it.
 pub const twitching_taxi = pair_of(:radiator, :temperature, :twitches)
+
+// How the notebook and the verdict should put a pair of faults.
+pub fn in_words(pair: Faults) -> Text {
+  gauge = pair.bad_gauge.gauge.name
+  "{pair.part.title}, and the {gauge} gauge {pair.bad_gauge.lie.title}"
+}

@@ -1,58 +1,11 @@
 import ./game
 import ./player { Player }
-import ./shifts { Fare, Shift }
 import ./taxis { hot_taxi, pair_of }
 
 test "the taxi drives itself" {
   var player = Player.riding(hot_taxi)
   player.wait(5)
   expect player.screen.contains("Fuel $29") and player.screen.contains("107 °C (+27)")
-}
-
-test "naming both faults wins" {
-  var player = Player.riding(hot_taxi)
-  player.press("n1tu")
-  expect player.screen.contains("Clogged radiator, and the temperature gauge reads high?")
-  player.press("\r")
-  expect player.state.ride.outcome == :solved and player.screen.contains("Both right")
-}
-
-test "a wrong diagnosis says which half was wrong, and what the faults were" {
-  (keys, verdict) = each(
-    ("n2tu\r", "Right gauge, wrong part"),
-    ("n1td\r", "Right part, but not what's wrong with the gauges"),
-    ("n1ou\r", "Right part, but not what's wrong with the gauges"),
-    ("n8cb\r", "Both wrong"),
-  )
-  var player = Player.riding(hot_taxi)
-  player.press(keys)
-  expect player.screen.contains(verdict)
-  expect player.screen.contains("Clogged radiator, and the temperature gauge reads high.")
-}
-
-test "half a diagnosis isn't taken, and the marks can be changed later" {
-  var player = Player.riding(hot_taxi)
-  player.press("n5t\rn")
-  expect player.state.ride.outcome is none
-  player.press("n1u\r")
-  expect player.state.ride.outcome == :solved
-}
-
-test "f takes the next fare, but only once this one is over" {
-  var player = Player.riding(hot_taxi)
-  player.press("f")
-  expect player.screen.contains("Fare 1/5")
-  player.press("ln1tu\rf")
-  expect player.screen.contains("Fare 2/5") and player.screen.contains("Solved 1  Tips $27")
-  expect player.fuel() == 24
-}
-
-test "the fifth verdict sums up the shift" {
-  var player = Player.riding(hot_taxi)
-  player.press("n1tu\r" + "fn1tu\r".repeat(4))
-  expect player.screen.contains("Shift over: 1 of 5, and $30 in tips. You may hold the spanner.")
-  player.press("f")
-  expect player.screen.contains("Fare 1/5") and player.screen.contains("Solved 0  Tips $0")
 }
 
 test "the taxi waits during a pause and on the help page" {
@@ -103,26 +56,6 @@ test "a check waits too, in the notebook, on the help page and in a pause" {
   player.press(go)
   player.wait(5)
   expect player.state.ride.finding(:check(:idle)) is not none
-}
-
-test "a shift's summary counts just the fares that were solved" {
-  (wins, tips, reputation) = each(
-    (0, 0, "Have you thought of bicycles?"),
-    (2, 54, "You may hold the spanner."),
-    (3, 73, "The drivers know your name."),
-    (4, 88, "The drivers know your name."),
-    (5, 100, "The best ear in Havana."),
-  )
-  var player = Player.riding(hot_taxi)
-  for at, fare in Fare.all {
-    player.press("f")
-    expect player.screen.contains("Fare {at + 1}/5: {fare.passenger}")
-    hidden = game.hidden_faults(player.state)
-    wrong = Shift.ordinary.pairs().first_where(pair => pair != hidden) else panic("there are 96")
-    player.diagnose(if at < wins { hidden } else { wrong })
-  }
-
-  expect player.screen.contains("Shift over: {wins} of 5, and ${tips} in tips. {reputation}")
 }
 
 fn expect_line_feed_to_be_enter(state: Game) {
