@@ -1,6 +1,6 @@
 // A lost fare brings a garage bill, which comes out of the next fare's money.
 import ./game
-import ./layout { bill_row, donor_row, keys_row, last_help_row }
+import ./layout { bill_row, donor_row }
 import ./player { Player, up }
 
 // The verdict's last line.

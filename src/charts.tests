@@ -3,7 +3,7 @@ import math { pi }
 import ./gauges { Gauge }
 import ./layout { scene_labels_row }
 import ./player { Player, left }
-import ./ride { Ride, Sample }
+import ./ride { Sample }
 import ./scenes { Check }
 import ./shifts { Shift }
 import ./style

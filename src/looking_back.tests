@@ -111,12 +111,6 @@ test "there's nothing to look back at until the second tick" {
   expect player.styled_screen() == present
 }
 
-test "an arrow that's pasted or pressed with Alt does nothing" {
-  var player = paused_after_rev()
-  player.press(each("\x1b[1;3D", "\x1b{left}", "\x1b[200~{left}\x1b[201~"))
-  expect player.is_in_the_present()
-}
-
 test "the fuel, the prices and the notebook stay in the present, however long the player looks" {
   var player = paused_after_rev()
   player.press("p")

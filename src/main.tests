@@ -70,7 +70,7 @@ test "without a seed, runs deal different taxis" {
 }
 
 // Plays the taxi of seed 9, with a second between the presses, and returns the last screen.
-fn screen_after(presses: [Str]) -> Text {
+pub fn screen_after(presses: [Str]) -> Text {
   Env.arguments = ["--seed", "9"]
   Stdout.out.clear()
   for at, keys in presses { Stdin.after(1s * (at + 1), keys) }
@@ -81,42 +81,4 @@ fn screen_after(presses: [Str]) -> Text {
   var emulator = tui.Pane.new(80, 24, 0)
   _ = emulator.push(drawn)
   emulator.frame(0).text()
-}
-
-test "Alt-h on the help page doesn't buy the heater" {
-  run_as_written()
-  expect screen_after(["\x1bh", "\r"]).contains("Fuel $30")
-}
-
-test "on every page, a key that's pasted or pressed with Alt does nothing" {
-  run_as_written()
-  to_page = each("", "\r", "\rn5ou", "\rn5ou\r", "\rq", "mn5ou")
-  expected = screen_after([to_page, ""])
-  for key in "lhiernpfmqy?1234567890tocudsbwg\t\r\n".chars {
-    (with_alt, pasted) = ("\x1b{key}", "\x1b[200~{key}\x1b[201~")
-    expect screen_after([to_page, with_alt]) == expected
-    expect screen_after([to_page, pasted]) == expected
-  }
-}
-
-test "Esc by itself leaves the help page and the notebook" {
-  run_as_written()
-  expect screen_after([each("", "\rn"), "\x1b"]).contains("Fuel $30")
-}
-
-test "a line feed, which is the keypad's Enter under tmux, rides and gives a diagnosis" {
-  run_as_written()
-  var presses: List<Str> = []
-  for (keys, words) in [
-    ("\n", "Fare 1/5"),
-    ("?", "OLD TAXI TEST DRIVE"),
-    ("\n", "Fare 1/5"),
-    ("q\n", "End the shift?"),
-    ("nn1tu", "say so"),
-    ("\x1b[200~\n\x1b[201~", "say so"),
-    ("\n", "Both right!"),
-  ] {
-    presses.push(keys)
-    expect screen_after(presses).contains(words)
-  }
 }

@@ -1,4 +1,4 @@
-import ./faults { Faults }
+import ./faults
 import ./layout { keys_row, prompt_row }
 import ./player { Player }
 import ./taxis { hot_taxi, in_words, pair_of, twitching_taxi }

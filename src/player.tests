@@ -89,6 +89,18 @@ pub fn Player.dials(self) -> List<Text> {
 
 pub fn Player.dial(self, gauge: Gauge) -> Text { @dials()[Int(gauge)] }
 
+// Asks for a check, and returns what one dial read at each of its moments, such as "3.25".
+pub fn Player.watch(edit self, check_key: Str, gauge: Gauge) -> Map<Text, Text> {
+  @press(check_key)
+  var seen = Map<Text, Text>()
+  for quarters in 1..=20 {
+    @tick()
+    seen[(F64(quarters) / 4.0).to_fixed(2)] = @dial(gauge)
+  }
+
+  seen
+}
+
 // The first number after `label` on the screen.
 pub fn Player.number_after(self, label: Str) -> Int {
   (_, some(rest)) = @screen.cut_text(label) else panic("no {label} in {@screen}")

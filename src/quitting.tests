@@ -1,5 +1,5 @@
 // q asks before it throws a shift away, and going back changes nothing.
-import ./game { Game }
+import ./game
 import ./layout { keys_row }
 import ./player { Player }
 

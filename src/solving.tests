@@ -4,10 +4,12 @@ import ./engine { Part }
 import ./faults { Faults }
 import ./findings { Finding, read_findings }
 import ./game { Game }
-import ./gauges { BadGauge, Gauge, Readings }
+import ./gauges { BadGauge, Gauge, Lie, Readings }
+import ./movement { Route }
 import ./player { Player, left }
 import ./reader { Reader }
-import ./scenes { Check, Scene, Street }
+import ./ride { Ride, Sample }
+import ./scenes { Check, Road, Scene, Street }
 import ./shifts { Fare, Shift }
 import ./taxis { pair_of }
 
@@ -138,6 +140,40 @@ test "stopping the engine doesn't make worn bearings and a low charge gauge pass
   expect suspects.map(pair => pair.part) == [Part.bearings, :oil_pump]
 }
 
+// The next test's player knows every pair's pattern, but can't see a gap of less than 5 °C, 5 psi
+// or 4 A.
+fn look_alike(a: Readings, b: Readings) -> Bool {
+  (a.temperature - b.temperature).abs() < 5
+    and (a.oil - b.oil).abs() < 5
+    and (a.charge - b.charge).abs() < 4
+}
+
+fn lookalikes(ride: Ride) -> List<Faults> {
+  Shift.ordinary.pairs().filter(pair => scenes.all_scenes().all(scene => {
+    if ride.finding(scene) is some(seen) { look_alike(seen, pair.pattern(scene)) } else { true }
+  }))
+}
+
+fn separates(scene: Scene, pairs: [Faults]) -> Bool {
+  pairs.all(a => pairs.all(b => a == b or not look_alike(a.pattern(scene), b.pattern(scene))))
+}
+
+test "on the least usual money, three streets leave a doubt, and one well-chosen check settles it" {
+  street = each(Street.all[..Road.all.size])
+  least_usual = Fare.all.map(fare => fare.fuel).min() else panic("there are fares")
+  for hidden in Shift.ordinary.pairs() {
+    var ride = Ride.new(hidden, least_usual, street)
+    for _ in 0..3 * scenes.ticks_per_scene { ride.tick() }
+    shortlist = lookalikes(ride)
+    expect shortlist.size > 1
+
+    check = Check.all.first_where(check => separates(:check(check), shortlist))
+    ride.request(check else panic("no check separates {shortlist}"))
+    for _ in 0..scenes.ticks_per_scene { ride.tick() }
+    expect lookalikes(ride) == [hidden] and ride.outcome is none and ride.fuel >= 3
+  }
+}
+
 // The needles at 1.00 s, 3.50 s, 3.75 s and 4.50 s of a scene, and where they came to rest.
 data Trace {
   early: Readings,
@@ -257,5 +293,73 @@ test "the notebook and the traces lead to both faults in the poorest master's fa
     player.mark(suspects[0])
     player.press("\r")
     expect player.screen.contains("Both right!")
+  }
+}
+
+test "four taxis that agree on every street are parted by idle and engine off, for the last $9" {
+  (part, gauge, lie, idle_oil, kick_when_off) = each(
+    (Part.bearings, Gauge.charge, Lie.twitches, "4 psi (-16)", "-16 A (-12)"),
+    (Part.oil_pump, Gauge.charge, Lie.twitches, "20 psi (0)", "-16 A (-12)"),
+    (Part.regulator, Gauge.oil, Lie.low, "10 psi (-10)", "-4 A (0)"),
+    (Part.wire, Gauge.oil, Lie.low, "10 psi (-10)", "-16 A (-12)"),
+  )
+  var player = Player.riding(pair_of(part, gauge, lie))
+  var other = Player.riding(pair_of(:bearings, :charge, :twitches))
+  for _ in Street.all {
+    player.skip(5)
+    other.skip(5)
+    expect player.styled_screen() == other.styled_screen()
+  }
+
+  player = Player.riding(pair_of(part, gauge, lie), fuel: 12)
+  player.skip(15)
+  expect player.fuel() == 9
+  expect player.watch("i", :oil)["5.00"] == idle_oil
+  expect player.fuel() == 5
+  expect player.watch("e", :charge)["3.25"] == kick_when_off
+  expect player.fuel() == 0
+  player.diagnose(pair_of(part, gauge, lie))
+  expect player.screen.contains("Both right!") and player.screen.contains("Solved 1  Tips $0")
+}
+
+// The traces, with the dotted ones left out, since the truth takes their place if the fuel runs
+// out.
+fn needles_on_eight_pesos(hidden: Faults, street: Street, wait: u8, route: Route) -> List<Sample> {
+  var taxi = Ride.new(hidden, 8, street)
+  for _ in 0..wait % 64 { taxi.tick() }
+  for (check, ticks) in route {
+    taxi.request(check) catch _ {}
+    for _ in 0..ticks % 64 { taxi.tick() }
+  }
+
+  taxi.samples().map(sample => Sample { ..sample, reference: sample.needles })
+}
+
+// Three streets would leave $8 of $11, so this is why no bill takes a master below $12. Whichever
+// of the dear checks a player buys, two taxis that could have led there are left.
+test "a master needs that $9, since $8 can't part the four taxis" (
+  street: Street,
+  wait: u8,
+  route: Route,
+) {
+  twitching = BadGauge { gauge: :charge, lie: :twitches }
+  low = BadGauge { gauge: :oil, lie: :low }
+  taxis: List<(Part, BadGauge)> = [
+    (:bearings, twitching),
+    (:oil_pump, twitching),
+    (:regulator, low),
+    (:wire, low),
+  ]
+  [bearings, oil_pump, regulator, wire] = taxis.map(((part, bad_gauge)) => {
+    needles_on_eight_pesos(Faults { part, bad_gauge }, street, wait, route)
+  }) else panic("there are four")
+
+  first_dear = wire.find_where(sample => sample.scene is :check(:idle | :engine_off | :rev))
+  until = first_dear else wire.size
+  expect [bearings, oil_pump, regulator].all(other => other[..until] == wire[..until])
+  if wire.any(sample => sample.scene == :check(:engine_off)) {
+    expect bearings == oil_pump
+  } else {
+    expect regulator == wire
   }
 }

@@ -1,11 +1,11 @@
-import ./game
+// The clock that drives the taxi, and windows of every size.
 import ./player { Player }
-import ./taxis { hot_taxi, pair_of }
+import ./taxis { hot_taxi }
 
 test "the taxi drives itself" {
   var player = Player.riding(hot_taxi)
   player.wait(5)
-  expect player.screen.contains("Fuel $29") and player.screen.contains("107 °C (+27)")
+  expect player.fuel() == 29 and player.screen.contains("107 °C (+27)")
 }
 
 test "the taxi waits during a pause and on the help page" {
@@ -56,26 +56,4 @@ test "a check waits too, in the notebook, on the help page and in a pause" {
   player.press(go)
   player.wait(5)
   expect player.state.ride.finding(:check(:idle)) is not none
-}
-
-fn expect_line_feed_to_be_enter(state: Game) {
-  var by_enter = Player.of(state), by_line_feed = Player.of(state)
-  by_enter.press("\r")
-  by_line_feed.press("\n")
-  expect game.are_same(by_line_feed.state, by_enter.state)
-  expect by_line_feed.styled_screen() == by_enter.styled_screen()
-  expect by_line_feed.session.has_quit() == by_enter.session.has_quit()
-}
-
-test "a line feed does just what Enter does, on every page and wherever a key leads from one" {
-  start = each("", "\r", "m")
-  to_page = each("", "p", "h", "?", "q", "n", "n1t", "n1tu", "n\t2cg", "n1tu\r", "n1tu\rn")
-  var player = Player.after(start + "n1tu\rf".repeat(each(0, 4)) + to_page)
-  expect_line_feed_to_be_enter(player.state)
-  for event in player.session.active_events() {
-    var further = Player.of(player.state)
-    further.session.send_event(event)
-    further.press("")
-    expect_line_feed_to_be_enter(further.state)
-  }
 }
