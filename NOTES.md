@@ -14,9 +14,10 @@ None.
    the needles have shown. So beyond that, nothing on it depends on whether my marks are right.
 7. During a shift, no key but Ctrl-C ends the program without asking, and if I go back, nothing has
    changed, whatever else I pressed and however long I took. `q` asks "End the shift?" in place of any
-   page, with as much of it as the window fits, and hears only its answers, not even Ctrl-Z. `y` ends
-   with status 0, and signals never ask. Until the opening page is first left, and between the fifth
-   verdict and a new shift, `q` ends the program at once. These keys work in a window of any size.
+   page, and then any key but an answer or Ctrl-C is ignored, even Ctrl-Z. `y` ends with status 0, and
+   signals never ask. Until the opening page is first left, and between the fifth verdict and a new
+   shift, `q` ends the program at once. These keys work in a window of any size, and a small one shows
+   as much of the question as fits.
 8. Looking back changes nothing in the fare, and shows each needle exactly as it was.
 9. A fare starts short of its usual money by exactly the bill that the last verdict showed, and by
    nothing if it showed none, as the fifth never does. So bills don't add up, and neither my tips nor
@@ -25,13 +26,10 @@ None.
     the gauge alone, it says "Right gauge, but wrong lie and wrong part."
 
 ## Other rules
-- The first street of a fare is free, and each later one is paid for as the taxi turns into it. So
-  at $0 the player still has until the end of that street, and the last pesos can go on a check.
+- A street is paid for as the taxi turns into it, so the last pesos can go on a check.
 - A check starts at once, and the street that it interrupted is then driven again from its start, at
-  no charge. It can be repeated at its full price, but can't be asked for while another is running.
-  A diagnosis can be given during it, and its price isn't returned.
-- No fuel is burned in the notebook, on the help page, in a pause or in a window that's too small.
-  A check that starts ends a pause, and one that's refused doesn't.
+  no charge. It ends a pause, unless it's refused. It can be repeated at its full price, and that
+  price isn't returned if a diagnosis cuts it short.
 - The notebook records a road or a check only when it has run to its end.
 - A needle stops at the end of its dial, so an oil gauge that reads low shows 0 with the engine off.
   The notebook says so, and says by how much "hot" and "cold" can be out and what a stopped engine
@@ -47,6 +45,5 @@ None.
   It keeps its place through the notebook, the help page, a change of window and a check that's
   refused. The scenery doesn't follow it.
 - Each fare draws its pair afresh, from all of its shift's pairs. Nothing is saved between runs.
-- After the fifth fare, `m` works where `f` does: on the verdict, and not in the notebook or the help.
 - A key that's pasted, or pressed with Alt, does nothing. A terminal can't tell Alt from an Esc that
   comes within 50 ms before a key, so those two presses do nothing either.

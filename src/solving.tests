@@ -2,7 +2,7 @@
 // for a player who has nothing but the screen.
 import ./engine { Part }
 import ./faults { Faults }
-import ./findings { Finding, read_findings }
+import ./findings { Finding, read_column, read_findings }
 import ./game { Game }
 import ./gauges { BadGauge, Gauge, Lie, Readings }
 import ./movement { Route }
@@ -88,6 +88,25 @@ fn poorest_fares(shift: Shift) -> List<Size> {
   if shift is :master { state.start_master_shift() }
   least_usual = Fare.all.map(fare => fare.fuel).min() else panic("there are fares")
   Set.of([least_usual, least_fuel_from(state)]).keys()
+}
+
+test "the example in README.md runs as it's shown" {
+  var player = Player.after("\r")
+  expect player.fuel() == 30
+  player.wait(15)
+  expect player.fuel() == 27
+  player.press("n")
+  expect read_column(player.screen, :road(:open)) == ["107 +27", "38 -8", "14 0"]
+  expect read_column(player.screen, :road(:hill)) == ["134 +36", "40 -14", "18 0"]
+  expect read_column(player.screen, :road(:traffic)) == ["120 +30", "20 -10", "6 0"]
+
+  player.press("n")
+  player.buy("h")
+  player.press("n")
+  expect read_column(player.screen, :check(:heater)) == ["89 +15", "50 0", "10 0"]
+  player.press("1tu\r")
+  expect player.screen.contains("Both right!") and player.number_after("Tips $") == 24
+  expect player.screen.contains("Clogged radiator, and the temperature gauge reads high.")
 }
 
 test "the notebook's words lead to both faults in the poorest fare, for every pair and street" {
